@@ -1,0 +1,190 @@
+// Finds the best codes for one row, given its palette.
+//
+// This is a shortest path through the 4,096 colors that each pixel might have, worked out from
+// right to left. But a code that changes a channel doesn't care what that channel was, so the cost
+// from there to the row's end depends only on the two channels that it holds. Three planes of
+// 16 x 16 costs therefore stand for all the colors.
+//
+// A pixel's costs are relative to that of picking its best palette entry, which keeps them small
+// however wide the row is. Any color is at most four codes away, so no cost is further from 0 than
+// 15 times the largest in `level_costs`. That's why the wrapping operators here never wrap.
+import ./color { Channel, Color, Level, Rgb, black, channel_error, level_count, nearest_level }
+import ./display { Code, Entry, Palette, change_code, next_color, pick_code }
+
+// A cost for each level of one channel.
+type Line = [i32; level_count]
+
+// `planes[c][u][v]` is the least cost of a pixel and all those to its right, if it changes channel
+// c, and holds u in `after(c)` and v in `before(c)`.
+type Plane = [Line; level_count]
+
+fn after(channel: Channel) -> Channel { (channel + 1) % 3 }
+fn before(channel: Channel) -> Channel { (channel + 2) % 3 }
+
+// A cost, with the level or entry that has it in the low four bits, so that one `min` finds both.
+type Choice = i32
+
+inline fn choice(cost: i32, index: Int) -> Choice { (cost <<% 4) | i32.wrap(index) }
+inline fn cost_of(chosen: Choice) -> i32 { chosen >> 4 }
+inline fn index_of(chosen: Choice) -> Level { Level(chosen & 15) }
+
+// What a pixel does. A change has the cost that's in its plane.
+type Move = pick | change(channel: Channel, cost: i32)
+
+// The planes are updated in place, so this is all that's kept of each pixel.
+data Trail {
+  // The best level for channel c, if the next pixel changes `after(c)`. It's indexed by c, and then
+  // by the level that both pixels hold.
+  then_after: [[Choice; level_count]; 3],
+
+  // The same, if the next pixel changes `before(c)`.
+  then_before: [[Choice; level_count]; 3],
+
+  // The best entry to pick, and what the next pixel then does.
+  pick: Choice,
+  after_pick: Move,
+}
+
+// Indexed by 256 * channel + sample.
+const level_costs: List<Line> = List.filled_by(3 * 256, i => costs_for(i / 256, u8(i % 256)))
+
+// Leaves out the error that even the nearest level has, so that level costs nothing.
+fn costs_for(channel: Channel, sample: u8) -> Line {
+  least = channel_error(channel, nearest_level(sample), sample)
+  var costs = [i32(0); level_count]
+  for level in 0..level_count {
+    costs[level] = i32(channel_error(channel, Level(level), sample) - least)
+  }
+
+  costs
+}
+
+inline fn pixel_costs(pixel: Rgb) -> [Line; 3] {
+  [level_costs[pixel[0]], level_costs[256 + Int(pixel[1])], level_costs[512 + Int(pixel[2])]]
+}
+
+// Returns the codes whose colors have the least total error from the pixels.
+pub fn best_codes(pixels: [Rgb], palette: Palette) -> List<Code> {
+  var (trails, move) = sweep(pixels, palette)
+  var codes = List<Code>(), held = black
+  for x, pixel in pixels {
+    (code, next_move) = follow(trails[pixels.size - 1 - x], move, held, pixel)
+    codes.push(code)
+    held = next_color(held, code, palette)
+    move = next_move
+  }
+
+  codes
+}
+
+// Returns a trail for each pixel, last first, and the first pixel's move.
+simd fn sweep(pixels: [Rgb], palette: Palette) -> (List<Trail>, Move) {
+  var planes = [[[i32(0); level_count]; level_count]; 3], trails = List<Trail>()
+  trails.reserve(pixels.size)
+  for pixel in reverse pixels {
+    costs = pixel_costs(pixel)
+    pick = best_entry(planes, costs, palette)
+    trail = Trail {
+      then_after: [
+        best_in_rows(planes[1], costs[0]),
+        best_in_rows(planes[2], costs[1]),
+        best_in_rows(planes[0], costs[2]),
+      ],
+      then_before: [
+        best_in_columns(planes[2], costs[0]),
+        best_in_columns(planes[0], costs[1]),
+        best_in_columns(planes[1], costs[2]),
+      ],
+      pick,
+      after_pick: best_move(planes, palette[index_of(pick)]),
+    }
+
+    for channel in 0..3 { step_back(edit planes[channel], channel, trail, costs) }
+    trails.push(trail)
+  }
+
+  (trails, best_move(planes, black))
+}
+
+inline fn best_entry(planes: [Plane; 3], costs: [Line; 3], palette: Palette) -> Choice {
+  var best = i32.max_value()
+  for entry, [red, green, blue] in palette {
+    changing = min(planes[0][green][blue], min(planes[1][blue][red], planes[2][red][green]))
+    cost = costs[0][red] +% costs[1][green] +% costs[2][blue] +% min(changing, 0)
+    best = min(best, choice(cost, entry))
+  }
+
+  best
+}
+
+inline fn best_move(planes: [Plane; 3], held: Color) -> Move {
+  var best = Move.pick, least = i32(0)
+  for channel in 0..3 {
+    cost = planes[channel][held[after(channel)]][held[before(channel)]]
+    if cost < least { (best, least) = (:change(channel, cost), cost) }
+  }
+
+  best
+}
+
+// For each row of the plane, chooses the column whose cost plus `extra` is least.
+inline fn best_in_rows(plane: Plane, extra: Line) -> [Choice; level_count] {
+  var best = [i32(0); level_count]
+  for u in 0..level_count {
+    var least = i32.max_value()
+    for v in 0..level_count { least = min(least, choice(plane[u][v] +% extra[v], v)) }
+    best[u] = least
+  }
+
+  best
+}
+
+// For each column of the plane, chooses the row whose cost plus `extra` is least.
+inline fn best_in_columns(plane: Plane, extra: Line) -> [Choice; level_count] {
+  var best = [i32.max_value(); level_count]
+  for u in 0..level_count {
+    for v in 0..level_count { best[v] = min(best[v], choice(plane[u][v] +% extra[u], u)) }
+  }
+
+  best
+}
+
+// Turns the next pixel's plane into this one's. The next pixel may change either held channel. Or
+// it may change the same one again or pick an entry, and then this one is free to take its nearest
+// level.
+inline fn step_back(edit plane: Plane, channel: Channel, trail: Trail, costs: [Line; 3]) {
+  var by_column = [i32(0); level_count]
+  for v in 0..level_count { by_column[v] = min(cost_of(trail.then_after[channel][v]), 0) }
+  column_costs = costs[before(channel)]
+  for u in 0..level_count {
+    by_row = cost_of(trail.then_before[channel][u])
+    row_cost = costs[after(channel)][u] -% cost_of(trail.pick)
+    for v in 0..level_count {
+      plane[u][v] = min(plane[u][v], min(by_column[v], by_row)) +% row_cost +% column_costs[v]
+    }
+  }
+}
+
+// Returns a pixel's code and the next pixel's move, by finding which of `step_back`'s four ways
+// gave the cost of this one's.
+fn follow(trail: Trail, move: Move, held: Color, pixel: Rgb) -> (Code, Move) {
+  :change(channel, cost) = move else return (pick_code(index_of(trail.pick)), trail.after_pick)
+
+  costs = pixel_costs(pixel)
+  (u, v) = (held[after(channel)], held[before(channel)])
+  rest = cost + cost_of(trail.pick) - costs[after(channel)][u] - costs[before(channel)][v]
+  nearest_code = change_code(channel, nearest_level(pixel[channel]))
+  if rest == 0 { return (nearest_code, :pick) }
+
+  for (chosen, next) in [
+    (trail.then_after[channel][v], after(channel)),
+    (trail.then_before[channel][u], before(channel)),
+  ] {
+    level = index_of(chosen)
+    if cost_of(chosen) == rest {
+      return (change_code(channel, level), :change(next, rest - costs[channel][level]))
+    }
+  }
+
+  (nearest_code, :change(channel, rest))
+}

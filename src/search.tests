@@ -1,0 +1,98 @@
+import random
+import ./color { to_rgb }
+import ./display { black_palette, show_row }
+
+fn plain_error(shown: [Int; 3], pixel: Rgb) -> Int {
+  (red, green, blue) =
+    (17 * shown[0] - pixel[0], 17 * shown[1] - pixel[1], 17 * shown[2] - pixel[2])
+  3 * red * red + 4 * green * green + 2 * blue * blue
+}
+
+fn error_of(codes: [Code], pixels: [Rgb], palette: Palette) -> Int {
+  var total = 0
+  for x, [red, green, blue] in show_row(codes, palette) {
+    total += plain_error([red, green, blue], pixels[x])
+  }
+
+  total
+}
+
+const unreachable = 1 << 60
+
+// The plain search goes from left to right, and keeps a cost for every color, as 0xRGB.
+fn plain_least_error(pixels: [Rgb], palette: Palette) -> Int {
+  var costs = List.filled(4096, unreachable)
+  costs[0] = 0
+  for pixel in pixels {
+    // The least cost of any color that's the same but for one channel, by channel.
+    var but_for = List.filled(3, List.filled(4096, unreachable))
+    for rgb, cost in costs {
+      for channel, mask in [0x0ff, 0xf0f, 0xff0] {
+        but_for[channel][rgb & mask] = min(but_for[channel][rgb & mask], cost)
+      }
+    }
+
+    var next = List.filled_by(4096, rgb => {
+      min(but_for[0][rgb & 0x0ff], min(but_for[1][rgb & 0xf0f], but_for[2][rgb & 0xff0]))
+    })
+
+    least = costs.min() else unreachable
+    for [red, green, blue] in palette { next[256 * Int(red) + 16 * Int(green) + blue] = least }
+    for rgb, edit cost in next {
+      cost += plain_error([rgb / 256, rgb / 16 % 16, rgb % 16], pixel)
+    }
+
+    costs = next
+  }
+
+  costs.min() else unreachable
+}
+
+fn expect_least_error(pixels: [Rgb], palette: Palette) {
+  codes = best_codes(pixels, palette)
+  expect codes.size == pixels.size
+  expect error_of(codes, pixels, palette) == plain_least_error(pixels, palette)
+}
+
+test "no codes have less error than those that are found" (pixels: List<Rgb>, palette: Palette) {
+  expect_least_error(pixels.first_items(12), palette)
+}
+
+test "the same holds for long rows of runs, slopes and extremes" {
+  var rng = random.new(each(0..4)), pixel: Rgb = [0, 0, 0], pixels = List<Rgb>()
+  for _ in 0..300 {
+    kind = rng.below(6)
+    for edit sample in pixel {
+      sample = match kind {
+        0 => u8(255 * rng.below(2))
+        1 => u8(rng.below(256))
+        2 | 3 => u8((sample + rng.below(41) - 20).clamp(0, 255))
+        else => sample
+      }
+    }
+
+    pixels.push(pixel)
+  }
+
+  var palette = black_palette
+  for edit stored in palette[..each(0, 16)] {
+    for edit level in stored { level = Level(rng.below(16)) }
+  }
+
+  expect_least_error(pixels, palette)
+}
+
+// The edge is one level high, so no level between its sides can soften it.
+test "a fringe is split across both sides of an edge" {
+  pixels: List<Rgb> = [[0, 0, 0], [0, 0, 0], [17, 17, 17], [17, 17, 17], [17, 17, 17]]
+
+  // Red and blue are each wrong once. Changing nothing until the edge would leave blue wrong twice.
+  expect error_of(best_codes(pixels, black_palette), pixels, black_palette) == (3 + 2) * 17 * 17
+}
+
+test "an edge has no fringe if the palette has its color" {
+  var palette = black_palette
+  palette[7] = [15, 12, 3]
+  row: List<Color> = [black, [15, 12, 3], [15, 12, 9], black]
+  expect show_row(best_codes(row.map(shown => to_rgb(shown)), palette), palette) == row
+}
