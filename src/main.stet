@@ -2,18 +2,33 @@
 import cli
 import io
 import system
+import ./display { ChangeLimit }
+import ./encoder { Encoding }
 import ./frame_file
-import ./picture
+import ./picture { Picture }
+import ./quality
 
 // Fits artwork to a hold-and-change display.
 type Command =
-  | decode(display: cli.File, Decode)  // draw what the display shows for some display bytes
+  | encode(art: cli.File, Encode)    // turn a PPM picture into display bytes and a preview
+  | decode(bytes: cli.File, Decode)  // draw what the display shows for some display bytes
+
+data Encode {
+  out: cli.File,             // where to write the display bytes
+  preview: cli.File,         // where to write what the display will show, as a PPM
+  changes: ChangeLimit = 3,  // how many palette entries can change between rows
+}
 
 data Decode {
   preview: cli.File,  // where to write the picture, as a PPM
 }
 
 Command is cli.Cli
+
+Encode is cli.Cli {
+  out as "-o --out FILE", preview as "-p --preview FILE", changes as "-c --changes N"
+}
+
 Decode is cli.Cli { preview as "-p --preview FILE" }
 
 table Problem  | exit_code: u8 {
@@ -40,10 +55,35 @@ fn check_distinct(output: Path, other: Path) {
   if is_same { fail bad_input("{output} would overwrite {other}") }
 }
 
-fn decode(display: Path, preview: Path) {
-  check_distinct(preview, display)
-  frame = frame_file.unpack(read_file(display)) catch frame_file.Damage(damage) {
-    fail bad_input("{display}: {damage.message}")
+fn read_picture(path: Path) -> Picture {
+  picture.parse(read_file(path)) catch picture.Damage(damage) {
+    fail bad_input("{path}: {damage.message}")
+  }
+}
+
+// Two files can't be replaced at once. So the preview is emptied first, and a run that stops
+// partway never leaves an old preview beside new bytes.
+fn save_encoding(encoding: Encoding, out: Path, preview: Path) {
+  check_distinct(preview, out)
+  save_file(preview, [])
+  check_distinct(preview, out)  // Two names for a new file can't be told apart until it exists.
+  save_file(out, encoding.bytes)
+  save_file(preview, encoding.preview.to_ppm())
+}
+
+fn encode(art_path: Path, out: Path, preview: Path, change_limit: ChangeLimit) {
+  check_distinct(out, art_path)
+  check_distinct(preview, art_path)
+  art = read_picture(art_path)
+  encoding = encoder.encode(art, change_limit)
+  save_encoding(encoding, out, preview)
+  Console.print("{encoding.bytes.size} bytes, {quality.measure(art, encoding.preview)}")
+}
+
+fn decode(path: Path, preview: Path) {
+  check_distinct(preview, path)
+  frame = frame_file.unpack(read_file(path)) catch frame_file.Damage(damage) {
+    fail bad_input("{path}: {damage.message}")
   }
 
   save_file(preview, picture.of_frame(frame).to_ppm())
@@ -53,7 +93,9 @@ fn main() -> u8 {
   command = cli.read<Command>("hac") catch e { return cli.report(e) }
   {
     match command {
-      :decode(display, options) => decode(display.path(), options.preview.path())
+      :encode(art, options) =>
+        encode(art.path(), options.out.path(), options.preview.path(), options.changes)
+      :decode(bytes, options) => decode(bytes.path(), options.preview.path())
     }
   } catch failure {
     return io.report(failure.problem.exit_code, "hac: {system.unquoted_line(failure.message)}")

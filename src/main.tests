@@ -1,4 +1,5 @@
 // These tests run the real main on a simulated machine.
+import sim
 import server/scenarios { CommandResult, read_file_bytes, run_command }
 
 // Two pixels. The row's write makes entry 1 orange, and its codes pick that and then add blue.
@@ -6,8 +7,16 @@ fn two_pixels() -> List<u8> {
   concat(["HAC6", [0, 2, 0, 1, 1], [0; 32], [0x1f, 0x80], [0b000001_11, 0b0100_0000, 0]])
 }
 
+// Red and then yellow.
+fn art() -> List<u8> { concat(["P6\n2 1\n255\n", [255, 0, 0, 255, 255, 0]]) }
+
 fn with_tool(scene: fn()) {
-  scenarios.run(main, autostart: false, files: [("two.hac", two_pixels()), ("junk", "junk")], scene)
+  scenarios.run(
+    main,
+    autostart: false,
+    files: [("two.hac", two_pixels()), ("art", art()), ("junk", "junk")],
+    scene,
+  )
 }
 
 fn failed(exit_code: Int, message: Str) -> CommandResult {
@@ -29,5 +38,45 @@ test "decode says what's wrong, and leaves its input alone" with scenarios {
       == failed(2, "./two.hac would overwrite two.hac")
     expect run_command("decode two.hac -p no/out") == failed(3, "no/out: no such file or folder")
     expect read_file_bytes("out") is none and read_file_bytes("two.hac") == two_pixels()
+  })
+}
+
+test "encode writes bytes, and the preview that they decode to" with scenarios {
+  with_tool(() => {
+    expect run_command("encode art -o out -p preview")
+      == CommandResult { stdout: "50 bytes, every pixel is exact\n" }
+    expect run_command("decode out -p decoded") == CommandResult {}
+    expect read_file_bytes("preview") == art() and read_file_bytes("decoded") == art()
+  })
+}
+
+test "the change limit is in the header, and is at most 16" with scenarios {
+  with_tool(() => {
+    expect run_command("encode art -o out -p preview --changes 17").exit_code == 2
+    expect run_command("encode art -o out -p preview --changes 16").exit_code == 0
+    expect read_file_bytes("out") is some(bytes) and bytes[8] == 16
+  })
+}
+
+test "encode never writes over its artwork, or one output over the other" with scenarios {
+  with_tool(() => {
+    expect run_command("encode art -o ./art -p preview") == failed(2, "./art would overwrite art")
+    expect run_command("encode art -o out -p ./art") == failed(2, "./art would overwrite art")
+    expect run_command("encode art -o junk -p ./junk") == failed(2, "./junk would overwrite junk")
+    expect run_command("encode art -o new -p ./new") == failed(2, "./new would overwrite new")
+    expect run_command("encode junk -o out -p preview")
+      == failed(2, "junk: it isn't a binary PPM (P6) or PGM (P5) picture")
+    expect read_file_bytes("art") == art() and read_file_bytes("junk") == "junk".bytes
+    expect read_file_bytes("out") is none and read_file_bytes("preview") is none
+  })
+}
+
+test "whatever fails, a preview is empty or matches the bytes beside it" with scenarios {
+  with_tool(() => {
+    expect run_command("decode two.hac -p preview") == CommandResult {}
+    simulate(() => { _ = run_command("encode art -o two.hac -p preview") })
+    expect run_command("decode two.hac -p decoded") == CommandResult {}
+    expect read_file_bytes("preview") is some(preview)
+      and (preview.is_empty() or read_file_bytes("decoded") == preview)
   })
 }

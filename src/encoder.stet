@@ -1,0 +1,40 @@
+// Turns artwork into display bytes and their preview.
+import parallel
+import ./color { Level }
+import ./display { ChangeLimit, Frame, Palette, Row, Write, black_palette, palette_size }
+import ./frame_file
+import ./picture { Picture }
+import ./search
+
+pub data Encoding { bytes: List<u8>, preview: Picture }
+
+pub fn encode(art: Picture, change_limit: ChangeLimit) -> Encoding {
+  var grays = black_palette
+  for entry, edit gray in grays { gray = [Level(entry); 3] }
+  palettes = List.filled(art.rows.size, grays)
+
+  rows = parallel.filled_by(art.rows.size, y => Row {
+    writes: writes_between(palettes[max(y - 1, 0)], palettes[y], change_limit),
+    codes: search.best_codes(art.rows[y], palettes[y]),
+  })
+
+  bytes = frame_file.pack(Frame { width: art.width, change_limit, palette: palettes[0], rows })
+
+  // The preview comes from the bytes alone, and not from what the search meant them to be.
+  decoded = frame_file.unpack(bytes) catch _ { panic("a frame that was just packed is damaged") }
+  Encoding { bytes, preview: picture.of_frame(decoded) }
+}
+
+// Returns exactly `count` writes that turn one palette into the next.
+fn writes_between(above: Palette, palette: Palette, count: ChangeLimit) -> List<Write> {
+  var writes = List<Write>()
+  for entry in 0..palette_size {
+    if palette[entry] != above[entry] {
+      writes.push(Write { entry: u8(entry), color: palette[entry] })
+    }
+  }
+
+  if writes.size > count { panic("the plan changes more entries than the hardware can") }
+  writes.grow_to(count, Write { entry: 0, color: palette[0] })
+  writes
+}
