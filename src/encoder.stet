@@ -1,18 +1,15 @@
 // Turns artwork into display bytes and their preview.
 import parallel
-import ./color { Level }
-import ./display { ChangeLimit, Frame, Palette, Row, Write, black_palette, palette_size }
+import ./display { ChangeLimit, Frame, Palette, Row, Write, palette_size }
 import ./frame_file
 import ./picture { Picture }
+import ./planner
 import ./search
 
 pub data Encoding { bytes: List<u8>, preview: Picture }
 
 pub fn encode(art: Picture, change_limit: ChangeLimit) -> Encoding {
-  var grays = black_palette
-  for entry, edit gray in grays { gray = [Level(entry); 3] }
-  palettes = List.filled(art.rows.size, grays)
-
+  palettes = planner.plan(art, change_limit)
   rows = parallel.filled_by(art.rows.size, y => Row {
     writes: writes_between(palettes[max(y - 1, 0)], palettes[y], change_limit),
     codes: search.best_codes(art.rows[y], palettes[y]),

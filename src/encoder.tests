@@ -1,3 +1,5 @@
+import ./display { black_palette }
+
 test "spare writes store a color that's already there" {
   var palette = black_palette
   palette[0] = [1, 1, 1]

@@ -1,0 +1,196 @@
+// Plans the palette of each row.
+//
+// A fringe appears at an edge, where two or three channels have to change at once. So the planner
+// lists the edges in the next few rows, estimates what each would cost with and without a nearby
+// palette color, and swaps in the colors that save the most. It only works with estimates, and the
+// search then makes the best of each palette.
+import parallel
+import ./color { Color, Rgb, black, level_count, nearest, weights }
+import ./display { ChangeLimit, Entry, Palette, black_palette, palette_size }
+import ./picture { Picture }
+
+// How many colors are tried side by side for each swap.
+const candidate_count = 32
+
+// A pixel that would be better off picking its color from the palette. Costs are in squared levels.
+data Edge {
+  color: Color,
+  fringe: F32,  // the cost of reaching the color a channel at a time
+  weight: F32,  // multiplies the cost of picking a color that's a little off
+}
+
+// Returns a palette for each row, which differs from the one above in at most `change_limit`
+// entries.
+pub fn plan(art: Picture, change_limit: ChangeLimit) -> List<Palette> {
+  edges = parallel.map(art.rows, row => edges_in(row))
+  var palettes = List<Palette>(), palette = black_palette
+  for y in 0..edges.size {
+    // The first palette is loaded whole, and gets extra swaps to correct its early choices.
+    swaps = if y == 0 { 2 * palette_size } else { Int(change_limit) }
+    if swaps > 0 {
+      improve(edit palette, upcoming(edges[y..], change_limit), swaps)
+    }
+
+    palettes.push(palette)
+  }
+
+  palettes
+}
+
+fn edges_in(row: [Rgb]) -> List<Edge> {
+  var edges = List<Edge>(), left = black
+  for pixel in row {
+    here = nearest(pixel)
+    gaps = channel_gaps(left, here)
+
+    // One channel changes on time, and the two that matter least are each wrong for a pixel.
+    fringe = gaps.sum() - max(gaps[0], max(gaps[1], gaps[2]))
+    if fringe > 0.0 { edges.push(Edge { color: here, fringe, weight: 1.0 }) }
+    left = here
+  }
+
+  edges
+}
+
+inline fn channel_gaps(a: Color, b: Color) -> [F32; 3] {
+  var gaps = [F32(0); 3]
+  for channel in 0..3 {
+    difference = F32(a[channel]) - F32(b[channel])
+    gaps[channel] = F32(weights[channel]) * difference * difference
+  }
+
+  gaps
+}
+
+// Gathers the edges that this row's palette should serve. The fewer changes there are, the longer a
+// color has to last, so the further it looks. Nearer rows count for more.
+fn upcoming(edges: [List<Edge>], change_limit: ChangeLimit) -> List<Edge> {
+  if change_limit == 0 { return edges.flatten() }
+
+  rows_to_replace_all = palette_size.ceil_div(change_limit)
+  decay = 3.0 / F32(change_limit + 3)
+  var gathered = List<Edge>(), share = F32(1)
+  for row in edges.first_items(rows_to_replace_all) {
+    for edge in row {
+      gathered.push(Edge { ..edge, fringe: edge.fringe * share, weight: edge.weight * share })
+    }
+
+    share *= decay
+  }
+
+  gathered
+}
+
+// How well a palette serves an edge.
+data Service {
+  entry: Entry,  // the nearest one
+  cost: F32,
+  cost_without: F32,  // if that entry were lost
+}
+
+fn improve(edit palette: Palette, edges: [Edge], swaps: Int) {
+  for _ in 0..swaps {
+    services = serve(edges, palette)
+    (entry, replacement) = best_swap(edges, services, candidates(edges, services)) else return
+    palette[entry] = replacement
+  }
+}
+
+// Colors with a row for each channel, so that vector code can compare them all with one edge.
+type Lanes<n> { levels: [[F32; n]; 3] }
+
+fn lanes_of<n>(colors: [Color; n]) -> Lanes<n> {
+  var levels = [[F32(0); n]; 3]
+  for lane, each_color in colors {
+    for channel in 0..3 { levels[channel][lane] = F32(each_color[channel]) }
+  }
+
+  Lanes { levels }
+}
+
+// What the edge would cost if it picked each of the colors.
+inline fn Lanes.costs<n>(self, edge: Edge) -> [F32; n] {
+  var costs = [F32(0); n]
+  for channel in 0..3 {
+    level = F32(edge.color[channel])
+    weight = F32(weights[channel]) * edge.weight
+    for lane in 0..n {
+      difference = @levels[channel][lane] - level
+      costs[lane] += weight * difference * difference
+    }
+  }
+
+  costs
+}
+
+inline fn lesser(a: F32, b: F32) -> F32 {
+  if a < b { a } else { b }
+}
+
+simd fn serve(edges: [Edge], palette: Palette) -> List<Service> {
+  lanes = lanes_of(palette)
+  var services = List<Service>()
+  for edge in edges {
+    var best = Service { entry: 0, cost: edge.fringe, cost_without: edge.fringe }
+    for entry, cost in lanes.costs(edge) {
+      if cost < best.cost {
+        best = Service { entry: u8(entry), cost, cost_without: best.cost }
+      } else {
+        best.cost_without = lesser(best.cost_without, cost)
+      }
+    }
+
+    services.push(best)
+  }
+
+  services
+}
+
+// Returns the colors whose edges cost the most.
+fn candidates(edges: [Edge], services: [Service]) -> [Color; candidate_count] {
+  var totals = [[[F32(0); level_count]; level_count]; level_count], seen = List<Color>()
+  for i, edge in edges {
+    if services[i].cost == 0.0 { continue }
+    edit total = totals[edge.color[0]][edge.color[1]][edge.color[2]]
+    if total == 0.0 { seen.push(edge.color) }
+    total += services[i].cost
+  }
+
+  // The bits of positive floats are in the same order as their values.
+  seen.sort_by_int(([red, green, blue]) => -Int(totals[red][green][blue].bits()))
+  var worst = [black; candidate_count]
+  for lane, costly in seen.first_items(candidate_count) { worst[lane] = costly }
+  worst
+}
+
+// Returns the entry to replace and its new color, unless no swap would save anything.
+simd fn best_swap(
+  edges: [Edge],
+  services: [Service],
+  colors: [Color; candidate_count],
+) -> (Entry, Color)? {
+  lanes = lanes_of(colors)
+
+  // What each color would save as a 17th entry, and how much of that is lost by evicting each
+  // entry.
+  var savings = [F32(0); candidate_count], losses = [[F32(0); candidate_count]; palette_size]
+  for i, edge in edges {
+    service = services[i]
+    costs = lanes.costs(edge)
+    for lane in 0..candidate_count {
+      with_both = lesser(costs[lane], service.cost)
+      savings[lane] += service.cost - with_both
+      losses[service.entry][lane] += lesser(costs[lane], service.cost_without) - with_both
+    }
+  }
+
+  var best: (Entry, Color)? = none, most = F32(0)
+  for entry in 0..palette_size {
+    for lane in 0..candidate_count {
+      saved = savings[lane] - losses[entry][lane]
+      if saved > most { (best, most) = ((u8(entry), colors[lane]), saved) }
+    }
+  }
+
+  best
+}
