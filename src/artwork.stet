@@ -1,0 +1,40 @@
+// A picture, together with the marks that say which of its pixels are lettering.
+import ./color { Rgb }
+import ./display { Side }
+import ./picture { Picture }
+
+pub data Pixel { rgb: Rgb, is_lettering: Bool = false }
+
+pub data Artwork { width: Side, rows: List<List<Pixel>> }
+  where 1 <= rows.size <= 65535 and rows.all(row => row.size == width)
+
+// Any pixel that isn't black in the mask is lettering. Returns none if the mask is another size.
+pub fn marked(source: Picture, mask: Picture) -> Artwork? {
+  claim (result is not none) == (mask.width == source.width and mask.rows.size == source.rows.size)
+  claim if result is some(art) {
+    art.width == source.width and art.rows.size == source.rows.size and every y, row in art.rows {
+      every x, pixel in row {
+        pixel.rgb == source.rows[y][x] and pixel.is_lettering == (mask.rows[y][x] != [0, 0, 0])
+      }
+    }
+  }
+
+  if mask.width != source.width or mask.rows.size != source.rows.size { return none }
+  rows = List.filled_by(source.rows.size, y => List.filled_by(source.width, x => Pixel {
+    rgb: source.rows[y][x],
+    is_lettering: mask.rows[y][x] != [0, 0, 0],
+  }))
+
+  Artwork { width: source.width, rows }
+}
+
+pub fn unmarked(source: Picture) -> Artwork {
+  Artwork { width: source.width, rows: source.rows.map(row => row.map(rgb => Pixel { rgb })) }
+}
+
+test "even a faint mark counts, and a mask has to be the picture's size" {
+  source = Picture { width: 2, rows: [[[1, 2, 3], [4, 5, 6]]] }
+  art = marked(source, Picture { width: 2, rows: [[[0, 0, 0], [0, 0, 1]]] })
+  expect art?.rows == [[Pixel { rgb: [1, 2, 3] }, Pixel { rgb: [4, 5, 6], is_lettering: true }]]
+  expect marked(source, Picture { width: 1, rows: [[[0, 0, 0]], [[0, 0, 0]]] }) is none
+}

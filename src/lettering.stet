@@ -1,0 +1,97 @@
+// Works out which colors each row's palette has to hold for its lettering to be exact, or refuses.
+//
+// Three codes can reach any color from any other, so most lettering needs nothing of the palette:
+// the pixels before it can make way. It only needs an entry where it comes too soon after other
+// lettering, or after the black that the row starts from.
+import ./artwork { Artwork, Pixel }
+import ./color { Color, Rgb, black, nearest, to_rgb }
+import ./display { ChangeLimit, palette_size }
+
+pub type Refusal =
+  | between_levels(x: Int, y: Int, rgb: Rgb)
+  | too_many_colors(y: Int, count: Int)
+  | too_few_changes(y: Int)
+
+pub Refusal is Shown {
+  fn text(self) -> Text {
+    match self {
+      :between_levels(x, y, rgb) => "the lettering at column {x}, row {y} is {hex(rgb)}, "
+        + "and the nearest color that the display has is {hex(to_rgb(nearest(rgb)))}"
+      :too_many_colors(y, count) => "the lettering in row {y} calls for {count} palette colors, "
+        + "and there are only {palette_size} entries"
+      :too_few_changes(y) => "the lettering from row {y} down calls for new palette colors "
+        + "faster than they can be changed"
+    }
+  }
+}
+
+fn hex(rgb: Rgb) -> Text { "#{rgb[0].hex(2)}{rgb[1].hex(2)}{rgb[2].hex(2)}" }
+
+// Returns the colors to keep in each row's palette. No row has more than the palette holds, or more
+// than `change_limit` that the row above lacks.
+pub fn reserve(art: Artwork, change_limit: ChangeLimit) -> List<List<Color>> fails Refusal {
+  var needs = List<List<Color>>()
+  for y, row in art.rows { needs.push(colors_needed(row, y)) }
+  schedule(needs, palette_size, change_limit)
+}
+
+fn channels_apart(a: Color, b: Color) -> Int {
+  Int(a[0] != b[0]) + Int(a[1] != b[1]) + Int(a[2] != b[2])
+}
+
+fn colors_needed(row: [Pixel], y: Int) -> List<Color> fails Refusal {
+  // A color that's one free pixel after other lettering can use an entry that's a channel off.
+  var needed = Set<Color>(), needed_nearly = Set<Color>()
+  var previous = black, previous_x = -1
+  for x, pixel in row {
+    if not pixel.is_lettering { continue }
+    exact = nearest(pixel.rgb)
+    if to_rgb(exact) != pixel.rgb { fail :between_levels(x, y, pixel.rgb) }
+    codes = x - previous_x
+    if channels_apart(previous, exact) > codes {
+      if codes == 1 { needed.add(exact) } else { needed_nearly.add(exact) }
+    }
+
+    (previous, previous_x) = (exact, x)
+  }
+
+  for wanted in needed_nearly {
+    if not needed.any(stored => channels_apart(stored, wanted) <= 1) { needed.add(wanted) }
+  }
+
+  if needed.size > palette_size { fail :too_many_colors(y, needed.size) }
+  needed.keys()
+}
+
+// A color that a row has to hold, and the nearest row above that needs it, or -1.
+data Hold { color: Color, last_needed: Int }
+
+// Goes up from the last row, and loads each color as late as it can. If a row has more new colors
+// than changes, the rest have to be held in the row above. It's best to load those that were needed
+// longest ago, as the others would soon have to be held anyway. This finds a schedule whenever
+// there is one.
+fn schedule(needs: [List<Color>], capacity: Int, change_limit: ChangeLimit) -> List<List<Color>>
+    fails Refusal {
+  var last_rows = Map<Color, Int>(), own_holds = List<List<Hold>>()
+  for y, colors in needs {
+    own_holds.push(colors.map(needed => Hold {
+      color: needed,
+      last_needed: last_rows.get(needed) else -1,
+    }))
+
+    for needed in colors { last_rows[needed] = y }
+  }
+
+  var reserved = List<List<Color>>(), holds = List<Hold>()
+  for y, own in reverse own_holds {
+    holds.retain(hold => hold.last_needed != y)
+    holds.sort_by(hold => hold.last_needed)
+    holds.remove_range(0, min(holds.size, change_limit))
+    holds.extend(own)
+    if holds.size > capacity { fail :too_few_changes(y) }
+    reserved.push(holds.map(hold => hold.color))
+  }
+
+  reserved.reverse()
+  reserved
+}
