@@ -1,15 +1,17 @@
 // Turns artwork into display bytes and their preview.
 import parallel
+import ./artwork { Artwork }
 import ./display { ChangeLimit, Frame, Palette, Row, Write, palette_size }
 import ./frame_file
+import ./lettering
 import ./picture { Picture }
 import ./planner
 import ./search
 
 pub data Encoding { bytes: List<u8>, preview: Picture }
 
-pub fn encode(art: Picture, change_limit: ChangeLimit) -> Encoding {
-  palettes = planner.plan(art, change_limit)
+pub fn encode(art: Artwork, change_limit: ChangeLimit) -> Encoding {
+  palettes = planner.plan(art, lettering.reserve(art, change_limit), change_limit)
   rows = parallel.filled_by(art.rows.size, y => Row {
     writes: writes_between(palettes[max(y - 1, 0)], palettes[y], change_limit),
     codes: search.best_codes(art.rows[y], palettes[y]),

@@ -2,9 +2,11 @@
 import cli
 import io
 import system
+import ./artwork { Artwork }
 import ./display { ChangeLimit }
 import ./encoder { Encoding }
 import ./frame_file
+import ./lettering
 import ./picture { Picture }
 import ./quality
 
@@ -16,6 +18,7 @@ type Command =
 data Encode {
   out: cli.File,             // where to write the display bytes
   preview: cli.File,         // where to write what the display will show, as a PPM
+  lettering: cli.File?,      // a PGM or PPM in which any pixel that isn't black marks lettering
   changes: ChangeLimit = 3,  // how many palette entries can change between rows
 }
 
@@ -26,12 +29,16 @@ data Decode {
 Command is cli.Cli
 
 Encode is cli.Cli {
-  out as "-o --out FILE", preview as "-p --preview FILE", changes as "-c --changes N"
+  out as "-o --out FILE",
+  preview as "-p --preview FILE",
+  lettering as "-l --lettering MASK",
+  changes as "-c --changes N"
 }
 
 Decode is cli.Cli { preview as "-p --preview FILE" }
 
 table Problem  | exit_code: u8 {
+  refused      | 1
   bad_input    | 2
   write_failed | 3
 }
@@ -71,13 +78,29 @@ fn save_encoding(encoding: Encoding, out: Path, preview: Path) {
   save_file(preview, encoding.preview.to_ppm())
 }
 
-fn encode(art_path: Path, out: Path, preview: Path, change_limit: ChangeLimit) {
-  check_distinct(out, art_path)
-  check_distinct(preview, art_path)
-  art = read_picture(art_path)
-  encoding = encoder.encode(art, change_limit)
+fn read_marks(source: Picture, mask: Path?) -> Artwork {
+  path = mask else return artwork.unmarked(source)
+  artwork.marked(source, read_picture(path)) else fail bad_input(
+    "{path}: it has to be {source.width} x {source.rows.size}, as the artwork is"
+  )
+}
+
+fn encode(art: Path, mask: Path?, out: Path, preview: Path, change_limit: ChangeLimit) {
+  for output in [out, preview] {
+    check_distinct(output, art)
+    if mask is some(path) { check_distinct(output, path) }
+  }
+
+  source = read_picture(art)
+  encoding = encoder.encode(
+    read_marks(source, mask),
+    change_limit,
+  ) catch lettering.Refusal(refusal) {
+    fail Failure { problem: :refused, message: "{art} is refused: {refusal}" }
+  }
+
   save_encoding(encoding, out, preview)
-  Console.print("{encoding.bytes.size} bytes, {quality.measure(art, encoding.preview)}")
+  Console.print("{encoding.bytes.size} bytes, {quality.measure(source, encoding.preview)}")
 }
 
 fn decode(path: Path, preview: Path) {
@@ -93,8 +116,13 @@ fn main() -> u8 {
   command = cli.read<Command>("hac") catch e { return cli.report(e) }
   {
     match command {
-      :encode(art, options) =>
-        encode(art.path(), options.out.path(), options.preview.path(), options.changes)
+      :encode(art, options) => encode(
+        art.path(),
+        options.lettering?.path(),
+        options.out.path(),
+        options.preview.path(),
+        options.changes,
+      )
       :decode(bytes, options) => decode(bytes.path(), options.preview.path())
     }
   } catch failure {

@@ -1,6 +1,6 @@
 // These tests run the real main on a simulated machine.
 import sim
-import server/scenarios { CommandResult, read_file_bytes, run_command }
+import server/scenarios { CommandResult, read_file_bytes, run_command, write_file }
 
 // Two pixels. The row's write makes entry 1 orange, and its codes pick that and then add blue.
 fn two_pixels() -> List<u8> {
@@ -78,5 +78,63 @@ test "whatever fails, a preview is empty or matches the bytes beside it" with sc
     expect run_command("decode two.hac -p decoded") == CommandResult {}
     expect read_file_bytes("preview") is some(preview)
       and (preview.is_empty() or read_file_bytes("decoded") == preview)
+  })
+}
+
+fn write_mask(width: Int, height: Int) {
+  write_file("mask", concat(["P5 {width} {height} 255 ", List.filled(width * height, u8(1))]))
+}
+
+// Each of these differs from black, and from the one before, in more than one channel.
+fn seventeen_colors() -> List<u8> {
+  var samples = List<u8>()
+  for gray in 1..16 { samples.grow_by(3, u8(17 * gray)) }
+  samples + [17, 34, 51, 51, 34, 17]
+}
+
+test "lettering is exact if the changes allow it, and is refused if they don't" with scenarios {
+  with_tool(() => {
+    write_file("column", concat(["P6 1 17 255 ", seventeen_colors()]))
+    write_mask(1, 17)
+    expect run_command("encode column -l mask -o out -p preview -c 0") == failed(
+      1,
+      "column is refused: the lettering from row 0 down calls for new palette colors "
+        + "faster than they can be changed",
+    )
+    expect read_file_bytes("out") is none and read_file_bytes("preview") is none
+    expect run_command("encode column -l mask -o out -p preview -c 1")
+      == CommandResult { stdout: "126 bytes, every pixel is exact\n" }
+  })
+}
+
+test "a refusal says where the lettering is wrong, and leaves earlier outputs alone"
+    with scenarios {
+  with_tool(() => {
+    write_file("row", concat(["P6 17 1 255 ", seventeen_colors()]))
+    write_mask(17, 1)
+    expect run_command("encode row -l mask -o two.hac -p junk") == failed(
+      1,
+      "row is refused: the lettering in row 0 calls for 17 palette colors, "
+        + "and there are only 16 entries",
+    )
+
+    write_file("odd", concat(["P6 2 1 255 ", [0, 0, 0, 0xfe, 0x80, 0x0a]]))
+    write_mask(2, 1)
+    expect run_command("encode odd -l mask -o two.hac -p junk") == failed(
+      1,
+      "odd is refused: the lettering at column 1, row 0 is #fe800a, "
+        + "and the nearest color that the display has is #ff8811",
+    )
+    expect read_file_bytes("two.hac") == two_pixels() and read_file_bytes("junk") == "junk".bytes
+  })
+}
+
+test "a mask has to be the artwork's size, and isn't overwritten" with scenarios {
+  with_tool(() => {
+    write_mask(1, 2)
+    expect run_command("encode art -l mask -o out -p preview")
+      == failed(2, "mask: it has to be 2 x 1, as the artwork is")
+    expect run_command("encode art -l mask -o out -p mask")
+      == failed(2, "mask would overwrite mask")
   })
 }

@@ -5,12 +5,15 @@
 // palette color, and swaps in the colors that save the most. It only works with estimates, and the
 // search then makes the best of each palette.
 import parallel
-import ./color { Color, Rgb, black, level_count, nearest, weights }
+import ./artwork { Artwork, Pixel }
+import ./color { Color, black, level_count, nearest, weights }
 import ./display { ChangeLimit, Entry, Palette, black_palette, palette_size }
-import ./picture { Picture }
 
 // How many colors are tried side by side for each swap.
 const candidate_count = 32
+
+// Lettering can't use a color that's a little off, so this makes one cost more than any fringe.
+const lettering_weight: F32 = 4096.0
 
 // A pixel that would be better off picking its color from the palette. Costs are in squared levels.
 data Edge {
@@ -20,15 +23,17 @@ data Edge {
 }
 
 // Returns a palette for each row, which differs from the one above in at most `change_limit`
-// entries.
-pub fn plan(art: Picture, change_limit: ChangeLimit) -> List<Palette> {
+// entries, and holds the colors that `lettering.reserve` gave for that row.
+pub fn plan(art: Artwork, reserved: [List<Color>], change_limit: ChangeLimit) -> List<Palette> {
+  require reserved.size == art.rows.size
+
   edges = parallel.map(art.rows, row => edges_in(row))
   var palettes = List<Palette>(), palette = black_palette
   for y in 0..edges.size {
     // The first palette is loaded whole, and gets extra swaps to correct its early choices.
     swaps = if y == 0 { 2 * palette_size } else { Int(change_limit) }
     if swaps > 0 {
-      improve(edit palette, upcoming(edges[y..], change_limit), swaps)
+      improve(edit palette, upcoming(edges[y..], change_limit), reserved[y], swaps)
     }
 
     palettes.push(palette)
@@ -37,15 +42,16 @@ pub fn plan(art: Picture, change_limit: ChangeLimit) -> List<Palette> {
   palettes
 }
 
-fn edges_in(row: [Rgb]) -> List<Edge> {
+fn edges_in(row: [Pixel]) -> List<Edge> {
   var edges = List<Edge>(), left = black
   for pixel in row {
-    here = nearest(pixel)
+    here = nearest(pixel.rgb)
     gaps = channel_gaps(left, here)
 
     // One channel changes on time, and the two that matter least are each wrong for a pixel.
     fringe = gaps.sum() - max(gaps[0], max(gaps[1], gaps[2]))
-    if fringe > 0.0 { edges.push(Edge { color: here, fringe, weight: 1.0 }) }
+    weight = if pixel.is_lettering { lettering_weight } else { 1.0 }
+    if fringe > 0.0 { edges.push(Edge { color: here, fringe, weight }) }
     left = here
   }
 
@@ -88,12 +94,33 @@ data Service {
   cost_without: F32,  // if that entry were lost
 }
 
-fn improve(edit palette: Palette, edges: [Edge], swaps: Int) {
+data Swap { entry: Entry, color: Color, saving: F32 }
+
+// Makes up to `swaps` changes: first those that the reserved colors need, and then any that help.
+fn improve(edit palette: Palette, edges: [Edge], reserved: [Color], swaps: Int) {
   for _ in 0..swaps {
     services = serve(edges, palette)
-    (entry, replacement) = best_swap(edges, services, candidates(edges, services)) else return
-    palette[entry] = replacement
+    missing = reserved.first_where(wanted => not palette.has(wanted))
+    colors = if missing is some(wanted) {
+      [wanted; candidate_count]
+    } else {
+      candidates(edges, services)
+    }
+
+    best = best_swap(edges, services, colors, unreserved_entries(palette, reserved)) else return
+    if missing is none and best.saving <= 0.0 { return }
+    palette[best.entry] = best.color
   }
+}
+
+// If the palette has a reserved color twice, the second is free to go.
+fn unreserved_entries(palette: Palette, reserved: [Color]) -> List<Entry> {
+  var entries = List<Entry>()
+  for entry, stored in palette {
+    if not reserved.has(stored) or palette[..entry].has(stored) { entries.push(Entry(entry)) }
+  }
+
+  entries
 }
 
 // Colors with a row for each channel, so that vector code can compare them all with one edge.
@@ -163,12 +190,13 @@ fn candidates(edges: [Edge], services: [Service]) -> [Color; candidate_count] {
   worst
 }
 
-// Returns the entry to replace and its new color, unless no swap would save anything.
+// Returns the best way to put one of the colors in one of the entries, even if it's a loss.
 simd fn best_swap(
   edges: [Edge],
   services: [Service],
   colors: [Color; candidate_count],
-) -> (Entry, Color)? {
+  entries: [Entry],
+) -> Swap? {
   lanes = lanes_of(colors)
 
   // What each color would save as a 17th entry, and how much of that is lost by evicting each
@@ -184,11 +212,12 @@ simd fn best_swap(
     }
   }
 
-  var best: (Entry, Color)? = none, most = F32(0)
-  for entry in 0..palette_size {
+  var best: Swap? = none
+  for entry in entries {
     for lane in 0..candidate_count {
-      saved = savings[lane] - losses[entry][lane]
-      if saved > most { (best, most) = ((u8(entry), colors[lane]), saved) }
+      saving = savings[lane] - losses[entry][lane]
+      if best is some(leader) and leader.saving >= saving { continue }
+      best = Swap { entry, color: colors[lane], saving }
     }
   }
 

@@ -5,8 +5,15 @@ import ./display { Side }
 // Any two of these differ in all three channels.
 fn distinct_color(n: Int) -> Color { [Level(n), Level(15 - n), Level((n + 8) % 16)] }
 
-fn art_of(rows: [List<Color>]) -> Picture {
-  Picture { width: Side(rows[0].size), rows: rows.map(row => row.map(shown => to_rgb(shown))) }
+fn art_of(rows: [List<Color>]) -> Artwork {
+  Artwork {
+    width: Side(rows[0].size),
+    rows: rows.map(row => row.map(shown => Pixel { rgb: to_rgb(shown) })),
+  }
+}
+
+fn plan_freely(rows: [List<Color>], change_limit: ChangeLimit) -> List<Palette> {
+  plan(art_of(rows), List.filled(rows.size, List<Color>()), change_limit)
 }
 
 test "no palette differs from the one above by more than the limit" (
@@ -19,7 +26,7 @@ test "no palette differs from the one above by more than the limit" (
     u8(rng.below(256)),
     u8(rng.below(256)),
   ])))
-  palettes = plan(art_of(rows), change_limit)
+  palettes = plan_freely(rows, change_limit)
   expect palettes.size == rows.size
   for y in 1..palettes.size {
     var changed = 0
@@ -31,20 +38,26 @@ test "no palette differs from the one above by more than the limit" (
 test "a palette that never changes serves the last row too" {
   var rows = List.filled(40, List.filled(16, black))
   rows.push(List.filled_by(16, distinct_color))
-  palettes = plan(art_of(rows), 0)
+  palettes = plan_freely(rows, 0)
   expect rows[40].all(wanted => palettes[0].has(wanted))
 }
 
 test "colors are loaded ahead of a row that needs more than it can change" {
   var rows = List.filled(40, List.filled(16, black))
   rows.push(List.filled_by(16, distinct_color))
-  palettes = plan(art_of(rows), each(1, 3))
+  palettes = plan_freely(rows, each(1, 3))
   expect rows[40].all(wanted => palettes[40].has(wanted))
 }
 
 test "a sharp edge is served before a faint one" {
   var row = List.filled_by(16, distinct_color)
   row.push([15, 1, 8])  // This is one level from its neighbor in two channels.
-  palette = plan(art_of([row]), 3)[0]
+  palette = plan_freely([row], 3)[0]
   expect row[..16].all(wanted => palette.has(wanted))
+}
+
+test "a reserved color takes a change and an entry that the artwork would rather have" {
+  row = List.filled_by(16, distinct_color)
+  palettes = plan(art_of([row, row, row]), [[], [[1, 1, 1]], []], 1)
+  expect palettes.map(palette => palette.has([1, 1, 1])) == [false, true, false]
 }

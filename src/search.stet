@@ -7,8 +7,10 @@
 //
 // A pixel's costs are relative to that of picking its best palette entry, which keeps them small
 // however wide the row is. Any color is at most four codes away, so no cost is further from 0 than
-// 15 times the largest in `level_costs`. That's why the wrapping operators here never wrap.
-import ./color { Channel, Color, Level, Rgb, black, channel_error, level_count, nearest_level }
+// 15 times `inexact_cost`. That's why the wrapping operators here never wrap.
+import arrays
+import ./artwork { Pixel }
+import ./color { Channel, Color, Level, black, channel_error, level_count, nearest_level }
 import ./display { Code, Entry, Palette, change_code, next_color, pick_code }
 
 // A cost for each level of one channel.
@@ -45,8 +47,15 @@ data Trail {
   after_pick: Move,
 }
 
-// Indexed by 256 * channel + sample.
-const level_costs: List<Line> = List.filled_by(3 * 256, i => costs_for(i / 256, u8(i % 256)))
+// The cost of a wrong level in lettering. Making way for one pixel can spoil at most four on each
+// side of it, and this is more than eight pixels can cost, so it's never worth paying.
+const inexact_cost = 1 << 23
+
+// Each has a line for each channel and sample, at 256 * channel + sample.
+const art_costs: List<Line> = List.filled_by(3 * 256, i => costs_for(i / 256, u8(i % 256)))
+
+const lettering_costs: List<Line> =
+  art_costs.map(line => arrays.map(line, cost => if cost == 0 { i32(0) } else { inexact_cost }))
 
 // Leaves out the error that even the nearest level has, so that level costs nothing.
 fn costs_for(channel: Channel, sample: u8) -> Line {
@@ -59,12 +68,14 @@ fn costs_for(channel: Channel, sample: u8) -> Line {
   costs
 }
 
-inline fn pixel_costs(pixel: Rgb) -> [Line; 3] {
-  [level_costs[pixel[0]], level_costs[256 + Int(pixel[1])], level_costs[512 + Int(pixel[2])]]
+inline fn pixel_costs(pixel: Pixel) -> [Line; 3] {
+  lines = if pixel.is_lettering { lettering_costs[..] } else { art_costs[..] }
+  [lines[pixel.rgb[0]], lines[256 + Int(pixel.rgb[1])], lines[512 + Int(pixel.rgb[2])]]
 }
 
-// Returns the codes whose colors have the least total error from the pixels.
-pub fn best_codes(pixels: [Rgb], palette: Palette) -> List<Code> {
+// Returns the codes whose colors have the least total error from the pixels, among those that show
+// the lettering exactly. The palette has to hold the colors that `lettering.reserve` gives.
+pub fn best_codes(pixels: [Pixel], palette: Palette) -> List<Code> {
   var (trails, move) = sweep(pixels, palette)
   var codes = List<Code>(), held = black
   for x, pixel in pixels {
@@ -78,7 +89,7 @@ pub fn best_codes(pixels: [Rgb], palette: Palette) -> List<Code> {
 }
 
 // Returns a trail for each pixel, last first, and the first pixel's move.
-simd fn sweep(pixels: [Rgb], palette: Palette) -> (List<Trail>, Move) {
+simd fn sweep(pixels: [Pixel], palette: Palette) -> (List<Trail>, Move) {
   var planes = [[[i32(0); level_count]; level_count]; 3], trails = List<Trail>()
   trails.reserve(pixels.size)
   for pixel in reverse pixels {
@@ -167,13 +178,13 @@ inline fn step_back(edit plane: Plane, channel: Channel, trail: Trail, costs: [L
 
 // Returns a pixel's code and the next pixel's move, by finding which of `step_back`'s four ways
 // gave the cost of this one's.
-fn follow(trail: Trail, move: Move, held: Color, pixel: Rgb) -> (Code, Move) {
+fn follow(trail: Trail, move: Move, held: Color, pixel: Pixel) -> (Code, Move) {
   :change(channel, cost) = move else return (pick_code(index_of(trail.pick)), trail.after_pick)
 
   costs = pixel_costs(pixel)
   (u, v) = (held[after(channel)], held[before(channel)])
   rest = cost + cost_of(trail.pick) - costs[after(channel)][u] - costs[before(channel)][v]
-  nearest_code = change_code(channel, nearest_level(pixel[channel]))
+  nearest_code = change_code(channel, nearest_level(pixel.rgb[channel]))
   if rest == 0 { return (nearest_code, :pick) }
 
   for (chosen, next) in [

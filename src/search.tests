@@ -1,14 +1,18 @@
 import random
-import ./color { to_rgb }
+import ./color { Rgb, nearest, to_rgb }
 import ./display { black_palette, show_row }
 
-fn plain_error(shown: [Int; 3], pixel: Rgb) -> Int {
+const unreachable = 1 << 50
+
+fn plain_error(shown: [Int; 3], wanted: Pixel) -> Int {
+  pixel = wanted.rgb
   (red, green, blue) =
     (17 * shown[0] - pixel[0], 17 * shown[1] - pixel[1], 17 * shown[2] - pixel[2])
+  if wanted.is_lettering and (red, green, blue) != (0, 0, 0) { return unreachable }
   3 * red * red + 4 * green * green + 2 * blue * blue
 }
 
-fn error_of(codes: [Code], pixels: [Rgb], palette: Palette) -> Int {
+fn error_of(codes: [Code], pixels: [Pixel], palette: Palette) -> Int {
   var total = 0
   for x, [red, green, blue] in show_row(codes, palette) {
     total += plain_error([red, green, blue], pixels[x])
@@ -17,10 +21,8 @@ fn error_of(codes: [Code], pixels: [Rgb], palette: Palette) -> Int {
   total
 }
 
-const unreachable = 1 << 60
-
 // The plain search goes from left to right, and keeps a cost for every color, as 0xRGB.
-fn plain_least_error(pixels: [Rgb], palette: Palette) -> Int {
+fn plain_least_error(pixels: [Pixel], palette: Palette) -> Int {
   var costs = List.filled(4096, unreachable)
   costs[0] = 0
   for pixel in pixels {
@@ -48,19 +50,29 @@ fn plain_least_error(pixels: [Rgb], palette: Palette) -> Int {
   costs.min() else unreachable
 }
 
-fn expect_least_error(pixels: [Rgb], palette: Palette) {
+// Lettering is moved to the display's levels. If the palette can't show it, there's nothing to
+// compare.
+fn expect_least_error(wanted: [Pixel], palette: Palette) {
+  pixels = wanted.map(pixel => if pixel.is_lettering {
+    Pixel { ..pixel, rgb: to_rgb(nearest(pixel.rgb)) }
+  } else {
+    pixel
+  })
+
   codes = best_codes(pixels, palette)
   expect codes.size == pixels.size
-  expect error_of(codes, pixels, palette) == plain_least_error(pixels, palette)
+  least = plain_least_error(pixels, palette)
+  if least < unreachable { expect error_of(codes, pixels, palette) == least }
 }
 
-test "no codes have less error than those that are found" (pixels: List<Rgb>, palette: Palette) {
+test "no codes have less error than those that are found" (pixels: List<Pixel>, palette: Palette) {
   expect_least_error(pixels.first_items(12), palette)
 }
 
 test "the same holds for long rows of runs, slopes and extremes" {
-  var rng = random.new(each(0..4)), pixel: Rgb = [0, 0, 0], pixels = List<Rgb>()
-  for _ in 0..300 {
+  var rng = random.new(each(0..4)), pixel: Rgb = [0, 0, 0], pixels = List<Pixel>()
+  has_lettering = each(false, true)
+  for x in 0..300 {
     kind = rng.below(6)
     for edit sample in pixel {
       sample = match kind {
@@ -71,7 +83,11 @@ test "the same holds for long rows of runs, slopes and extremes" {
       }
     }
 
-    pixels.push(pixel)
+    // Lettering with two free pixels before it can always be shown.
+    pixels.push(Pixel {
+      rgb: pixel,
+      is_lettering: has_lettering and x % 3 == 2 and rng.below(2) == 0,
+    })
   }
 
   var palette = black_palette
@@ -84,7 +100,7 @@ test "the same holds for long rows of runs, slopes and extremes" {
 
 // The edge is one level high, so no level between its sides can soften it.
 test "a fringe is split across both sides of an edge" {
-  pixels: List<Rgb> = [[0, 0, 0], [0, 0, 0], [17, 17, 17], [17, 17, 17], [17, 17, 17]]
+  pixels = [u8(0), 0, 17, 17, 17].map(gray => Pixel { rgb: [gray; 3] })
 
   // Red and blue are each wrong once. Changing nothing until the edge would leave blue wrong twice.
   expect error_of(best_codes(pixels, black_palette), pixels, black_palette) == (3 + 2) * 17 * 17
@@ -94,5 +110,12 @@ test "an edge has no fringe if the palette has its color" {
   var palette = black_palette
   palette[7] = [15, 12, 3]
   row: List<Color> = [black, [15, 12, 3], [15, 12, 9], black]
-  expect show_row(best_codes(row.map(shown => to_rgb(shown)), palette), palette) == row
+  expect show_row(best_codes(row.map(shown => Pixel { rgb: to_rgb(shown) }), palette), palette)
+    == row
+}
+
+test "lettering is exact, whatever that costs its neighbors" {
+  dark = Pixel { rgb: [0, 0, 0] }
+  pixels = [dark, dark, Pixel { rgb: [255, 255, 255], is_lettering: true }, dark, dark]
+  expect show_row(best_codes(pixels, black_palette), black_palette)[2] == [15, 15, 15]
 }
