@@ -2,6 +2,7 @@
 import parallel
 import ./artwork { Artwork }
 import ./display { ChangeLimit, Frame, Palette, Row, Write, palette_size }
+import ./dither
 import ./frame_file
 import ./lettering
 import ./picture { Picture }
@@ -10,11 +11,12 @@ import ./search
 
 pub data Encoding { bytes: List<u8>, preview: Picture }
 
-pub fn encode(art: Artwork, change_limit: ChangeLimit) -> Encoding {
-  palettes = planner.plan(art, lettering.reserve(art, change_limit), change_limit)
+pub fn encode(art: Artwork, change_limit: ChangeLimit, dithers: Bool = false) -> Encoding {
+  target = if dithers { dither.apply(art) } else { art }
+  palettes = planner.plan(target, lettering.reserve(art, change_limit), change_limit)
   rows = parallel.filled_by(art.rows.size, y => Row {
     writes: writes_between(palettes[max(y - 1, 0)], palettes[y], change_limit),
-    codes: search.best_codes(art.rows[y], palettes[y]),
+    codes: search.best_codes(target.rows[y], palettes[y]),
   })
 
   bytes = frame_file.pack(Frame { width: art.width, change_limit, palette: palettes[0], rows })

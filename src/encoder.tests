@@ -58,7 +58,11 @@ test "a picture that the display has shown is matched exactly, with all of it as
 }
 
 // Sixteen colors always fit. The noise around them would rather have every entry and every change.
-test "lettering in 16 colors is exact among noise" (change_limit: ChangeLimit, seed: u32) {
+test "lettering in 16 colors is exact among noise" (
+  change_limit: ChangeLimit,
+  dithers: Bool,
+  seed: u32,
+) {
   var rng = random.new(seed)
   inks = List.filled_by(16, _ => to_rgb(random_color(edit rng)))
   density = rng.float()
@@ -71,5 +75,5 @@ test "lettering in 16 colors is exact among noise" (change_limit: ChangeLimit, s
   }))
 
   art = Artwork { width: 30, rows }
-  expect_exact_lettering(art, encode(art, change_limit).preview)
+  expect_exact_lettering(art, encode(art, change_limit, dithers).preview)
 }

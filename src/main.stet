@@ -20,6 +20,7 @@ data Encode {
   preview: cli.File,         // where to write what the display will show, as a PPM
   lettering: cli.File?,      // a PGM or PPM in which any pixel that isn't black marks lettering
   changes: ChangeLimit = 3,  // how many palette entries can change between rows
+  dither: Bool,              // smooth the bands in gradients with a fine pattern
 }
 
 data Decode {
@@ -85,7 +86,8 @@ fn read_marks(source: Picture, mask: Path?) -> Artwork {
   )
 }
 
-fn encode(art: Path, mask: Path?, out: Path, preview: Path, change_limit: ChangeLimit) {
+fn encode(art: Path, options: Encode) {
+  (mask, out, preview) = (options.lettering?.path(), options.out.path(), options.preview.path())
   for output in [out, preview] {
     check_distinct(output, art)
     if mask is some(path) { check_distinct(output, path) }
@@ -94,7 +96,8 @@ fn encode(art: Path, mask: Path?, out: Path, preview: Path, change_limit: Change
   source = read_picture(art)
   encoding = encoder.encode(
     read_marks(source, mask),
-    change_limit,
+    options.changes,
+    options.dither,
   ) catch lettering.Refusal(refusal) {
     fail Failure { problem: :refused, message: "{art} is refused: {refusal}" }
   }
@@ -116,13 +119,7 @@ fn main() -> u8 {
   command = cli.read<Command>("hac") catch e { return cli.report(e) }
   {
     match command {
-      :encode(art, options) => encode(
-        art.path(),
-        options.lettering?.path(),
-        options.out.path(),
-        options.preview.path(),
-        options.changes,
-      )
+      :encode(art, options) => encode(art.path(), options)
       :decode(bytes, options) => decode(bytes.path(), options.preview.path())
     }
   } catch failure {

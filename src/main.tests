@@ -138,3 +138,14 @@ test "a mask has to be the artwork's size, and isn't overwritten" with scenarios
       == failed(2, "mask would overwrite mask")
   })
 }
+
+test "--dither mixes the two levels beside a shade" with scenarios {
+  with_tool(() => {
+    header = "P6\n2 1\n255\n"
+    write_file("shade", concat([header, [9, 0, 0, 9, 0, 0]]))
+    expect run_command("encode shade -o out -p plain").exit_code == 0
+    expect run_command("encode shade -o out -p mixed --dither").exit_code == 0
+    expect read_file_bytes("plain") == concat([header, [17, 0, 0, 17, 0, 0]])
+    expect read_file_bytes("mixed") == concat([header, [0, 0, 0, 17, 0, 0]])
+  })
+}

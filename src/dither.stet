@@ -1,0 +1,18 @@
+// Breaks up the bands that 16 levels leave in a smooth gradient.
+import ./artwork { Artwork }
+
+// A Bayer matrix. No offset is over half a level, so a color that the display has stays as it is.
+const offsets: [[Int; 4]; 4] = [[-8, 0, -6, 2], [4, -4, 6, -2], [-5, 3, -7, 1], [7, -1, 5, -3]]
+
+// Returns the artwork for the search to aim at. The lettering is left alone.
+pub fn apply(art: Artwork) -> Artwork {
+  var dithered = art
+  for y, edit row in dithered.rows {
+    for x, edit pixel in row {
+      if pixel.is_lettering { continue }
+      for edit sample in pixel.rgb { sample = u8((sample + offsets[y % 4][x % 4]).clamp(0, 255)) }
+    }
+  }
+
+  dithered
+}
