@@ -1,6 +1,6 @@
 import random
 import ./artwork { Pixel }
-import ./color { Color, Level, to_rgb }
+import ./color { Level, to_rgb }
 import ./display { black_palette }
 
 test "spare writes store a color that's already there" {

@@ -121,7 +121,7 @@ spec fn word_at(bytes: [u8], at: Int) -> Int { 256 * Int(bytes[at]) + bytes[at +
 
 spec fn stride_of(width: Int, change_limit: Int) -> Int { 2 * change_limit + 3 * ((width + 3) / 4) }
 
-spec fn is_well_formed(bytes: [u8]) -> Bool {
+pub spec fn is_well_formed(bytes: [u8]) -> Bool {
   bytes.size >= 41
     and bytes.starts_with("HAC6")
     and word_at(bytes, 4) > 0

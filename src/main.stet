@@ -87,6 +87,10 @@ fn read_marks(source: Picture, mask: Path?) -> Artwork {
 }
 
 fn encode(art: Path, options: Encode) {
+  // Nothing is written for a picture that's refused.
+  claim before io.save(_, _, _) { encoder.encode returned _ }
+  claim never uses files except [files.read, io.save]
+
   (mask, out, preview) = (options.lettering?.path(), options.out.path(), options.preview.path())
   for output in [out, preview] {
     check_distinct(output, art)

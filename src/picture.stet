@@ -23,10 +23,19 @@ pub table Damage | message: Str {
 
 // Returns what the display shows for a frame.
 pub fn of_frame(frame: Frame) -> Picture {
+  claim result.width == frame.width and result.rows.size == frame.rows.size
+  claim every y, row in frame.show() {
+    every x, color in row { result.rows[y][x] == to_rgb(color) }
+  }
+
   Picture { width: frame.width, rows: frame.show().map(row => row.map(color => to_rgb(color))) }
 }
 
 pub fn Picture.to_ppm(self) -> List<u8> {
+  claim result
+    == "P6\n{@width} {@rows.size}\n255\n".bytes
+      + @rows.flat_map(row => row.flat_map(pixel => [pixel[0], pixel[1], pixel[2]]))
+
   var bytes = copy "P6\n{@width} {@rows.size}\n255\n".bytes
   for row in @rows {
     for pixel in row { bytes.extend(pixel) }
