@@ -7,6 +7,11 @@
   levels, and there are 16 palette entries. Lettering in a color that falls between those levels is
   refused, and never rounded.
 - **Which color does a row start from?** Black, whatever the palette holds.
+- **May lettering be refused when some cleverer plan could show it?** That can happen in one case.
+  Lettering that's one free pixel after other lettering (or the row's start), and differs from it in
+  all three channels, needs an entry within one channel of its color. It shares an entry that its row
+  already needs, or else gets one of its own. No search is made for a third color that would serve
+  several such pixels, or several rows.
 
 ## Rules that must always hold
 1. No row changes more palette entries than the hardware allows.
@@ -15,3 +20,15 @@
    nothing is written.
 4. Each row starts from black, so no pixel of one row smears into the next.
 5. My artwork is never overwritten, and a damaged file gets a message and not a crash.
+
+## Other rules
+- Error is the squared difference of each sample, weighted 3, 4 and 2 for red, green and blue.
+- The report counts a pixel as a fringe if a channel is more than two levels (34) from the artwork.
+- The pixels beside lettering take on whatever fringe it costs to keep the lettering exact.
+- Messages count rows and columns from 0, at the top left.
+- The same inputs and options always give the same bytes.
+- `encode` empties the preview, replaces the display bytes, and then writes the preview. So a run
+  that fails while it's writing may leave an empty preview.
+- Runs don't lock their outputs, so two that run at once have to be given different files.
+- An output that's the same file as an input, or as the other output, is refused with exit code 2.
+- A file with anything after its last row is refused. The padding after a row's codes is ignored.
