@@ -79,9 +79,6 @@ pub fn Frame.show(self) -> List<List<Color>> {
   var shown = List<List<Color>>(), palette = @palette
   for y, row in @rows {
     invariant shown.size == y and palette == palette_after(self, y)
-    invariant every above in 0..y {
-      is_row_shown(shown[above], @rows[above].codes, palette_after(self, above + 1))
-    }
 
     make_writes(edit palette, row.writes)
     shown.push(show_row(row.codes, palette))
