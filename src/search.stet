@@ -8,7 +8,6 @@
 // A pixel's costs are relative to that of picking its best palette entry, which keeps them small
 // however wide the row is. Any color is at most four codes away, so no cost is further from 0 than
 // 15 times `inexact_cost`. That's why the wrapping operators here never wrap.
-import arrays
 import ./artwork { Pixel }
 import ./color { Channel, Color, Level, black, channel_error, level_count, nearest_level }
 import ./display { Code, Entry, Palette, change_code, next_color, pick_code }
@@ -53,9 +52,13 @@ const inexact_cost = 1 << 23
 
 // Each has a line for each channel and sample, at 256 * channel + sample.
 const art_costs: List<Line> = List.filled_by(3 * 256, i => costs_for(i / 256, u8(i % 256)))
+const lettering_costs: List<Line> = List.filled_by(3 * 256, i => exact_costs_for(u8(i % 256)))
 
-const lettering_costs: List<Line> =
-  art_costs.map(line => arrays.map(line, cost => if cost == 0 { i32(0) } else { inexact_cost }))
+fn exact_costs_for(sample: u8) -> Line {
+  var costs = [i32(inexact_cost); level_count]
+  costs[nearest_level(sample)] = 0
+  costs
+}
 
 // Leaves out the error that even the nearest level has, so that level costs nothing.
 fn costs_for(channel: Channel, sample: u8) -> Line {
