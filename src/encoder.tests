@@ -1,7 +1,7 @@
 import random
 import ./artwork { Pixel }
-import ./color { Level, to_rgb }
-import ./display { black_palette }
+import ./color { Level, black, to_rgb }
+import ./display { Side, black_palette }
 
 test "spare writes store a color that's already there" {
   var palette = black_palette
@@ -33,22 +33,32 @@ fn expect_exact_lettering(art: Artwork, preview: Picture) {
   }
 }
 
-// Whatever random codes draw is possible, so refusing it would be wrong.
-test "a picture that the display has shown is matched exactly, with all of it as lettering" (
-  change_limit: ChangeLimit,
-  seed: u32,
-) {
-  var rng = random.new(seed), palette = black_palette
+// Most of the codes are picks, so that the picture leans on its palette.
+fn random_frame(edit rng: random.Rng, change_limit: ChangeLimit, width: Side) -> Frame {
+  var palette = black_palette
   for edit stored in palette { stored = random_color(edit rng) }
   rows = List.filled_by(10, _ => Row {
     writes: List.filled_by(change_limit, _ => Write {
       entry: u8(rng.below(16)),
       color: random_color(edit rng),
     }),
-    codes: List.filled_by(40, _ => u8(rng.below(if rng.chance(0.7) { 16 } else { 64 }))),
+    codes: List.filled_by(width, _ => u8(rng.below(if rng.chance(0.7) { 16 } else { 64 }))),
   })
 
-  shown = picture.of_frame(Frame { width: 40, change_limit, palette, rows })
+  Frame { width, change_limit, palette, rows }
+}
+
+fn noise(edit rng: random.Rng) -> Pixel {
+  Pixel { rgb: [u8(rng.below(256)), u8(rng.below(256)), u8(rng.below(256))] }
+}
+
+// Whatever random codes draw is possible, so refusing it would be wrong.
+test "a picture that the display has shown is matched exactly, with all of it as lettering" (
+  change_limit: ChangeLimit,
+  seed: u32,
+) {
+  var rng = random.new(seed)
+  shown = picture.of_frame(random_frame(edit rng, change_limit, 40))
   art = Artwork {
     width: 40,
     rows: shown.rows.map(row => row.map(rgb => Pixel { rgb, is_lettering: true })),
@@ -70,10 +80,109 @@ test "lettering in 16 colors is exact among noise" (
     if rng.chance(density) {
       Pixel { rgb: inks[rng.below(16)], is_lettering: true }
     } else {
-      Pixel { rgb: [u8(rng.below(256)), u8(rng.below(256)), u8(rng.below(256))] }
+      noise(edit rng)
     }
   }))
 
   art = Artwork { width: 30, rows }
   expect_exact_lettering(art, encode(art, change_limit, dithers).preview)
+}
+
+// Keeps some of what a frame shows as lettering, and puts noise everywhere else. It leaves out only
+// the case in NOTES.md: a pixel that's one free pixel after other lettering, differs from that in
+// all three channels, and was drawn with no entry of its own.
+fn partly_marked(edit rng: random.Rng, frame: Frame, density: F64) -> Artwork {
+  var rows = List<List<Pixel>>(), palette = frame.palette
+  for y, colors in frame.show() {
+    for write in frame.rows[y].writes { palette[write.entry] = write.color }
+    var row = List<Pixel>(), previous = black, previous_x = -1
+    for x, shown in colors {
+      is_far = shown[0] != previous[0] and shown[1] != previous[1] and shown[2] != previous[2]
+      may_be_refused = x == previous_x + 2 and is_far and not palette.has(shown)
+      if may_be_refused or not rng.chance(density) {
+        row.push(noise(edit rng))
+      } else {
+        row.push(Pixel { rgb: to_rgb(shown), is_lettering: true })
+        (previous, previous_x) = (shown, x)
+      }
+    }
+
+    rows.push(row)
+  }
+
+  Artwork { width: frame.width, rows }
+}
+
+fn ink_count(art: Artwork) -> Int {
+  Set.of(art.rows.flatten().filter(pixel => pixel.is_lettering).map(pixel => pixel.rgb)).size
+}
+
+test "lettering that the display has shown is exact among noise, in more than 16 colors" (
+  change_limit: ChangeLimit,
+  dithers: Bool,
+  seed: u32,
+) {
+  var rng = random.new(seed)
+  frame = random_frame(edit rng, change_limit, 80)
+  density = 0.3 + 0.6 * rng.float()
+  art = partly_marked(edit rng, frame, density)
+  expect ink_count(art) > 16
+  expect_exact_lettering(art, encode(art, change_limit, dithers).preview)
+}
+
+// Each color follows the last after `gap` free pixels.
+fn spaced_row(inks: [Color], gap: Int) -> List<Pixel> {
+  inks.flat_map(ink => {
+    List.filled(gap, Pixel { rgb: [90, 160, 30] })
+      + [Pixel { rgb: to_rgb(ink), is_lettering: true }]
+  })
+}
+
+fn art_of(take rows: List<List<Pixel>>) -> Artwork { Artwork { width: Side(rows[0].size), rows } }
+
+test "after two free pixels, lettering can have every color that there is" {
+  inks = List.filled_by(4096, n => {
+    mixed = n * 0x9e5 % 4096
+    [Level(mixed / 256), Level(mixed / 16 % 16), Level(mixed % 16)]
+  })
+
+  art = art_of(inks.chunks(256).map(part => spaced_row(part, 2)))
+  expect ink_count(art) == 4096
+  expect_exact_lettering(art, encode(art, 0).preview)
+}
+
+// Each of these is a channel from [5, 5, 5] or [10, 10, 10], and differs from the one before in all
+// three. No two are within a channel of each other, so none can share with another.
+const crowded_inks: List<Color> = [
+  [1, 5, 5],
+  [10, 1, 10],
+  [5, 5, 1],
+  [2, 10, 10],
+  [5, 2, 5],
+  [10, 10, 2],
+]
+
+test "the case in NOTES.md: no third color is sought to serve several pixels in a row" {
+  others = List.filled_by(11, n => [Level(n % 2 + 3), Level(n + 3), Level(14 - n)])
+  fitting = art_of([spaced_row(crowded_inks, 1) + spaced_row(others[..10], 0)])
+  expect_exact_lettering(fitting, encode(fitting, 3).preview)
+
+  // Thirteen entries would be enough for this.
+  expect encode(
+    art_of([spaced_row(crowded_inks, 1) + spaced_row(others, 0)]),
+    3,
+  ) fails lettering.Refusal.too_many_colors(0, 17)
+}
+
+test "the case in NOTES.md: an entry is shared within a row, but not between rows" {
+  grays = List.filled_by(15, n => [Level(n + 1); 3]) + [black]
+  near: List<Color> = [[7, 7, 8]]
+  shared = art_of([spaced_row(grays, 0) + spaced_row(near, 1)])
+  expect_exact_lettering(shared, encode(shared, 0).preview)
+
+  // The same palette would be enough for this.
+  apart =
+    art_of([spaced_row(grays, 0), spaced_row(near, 1) + List.filled(14, Pixel { rgb: [0; 3] })])
+  expect encode(apart, 0) fails lettering.Refusal.too_few_changes(0)
+  expect_exact_lettering(apart, encode(apart, 1).preview)
 }
