@@ -98,6 +98,28 @@ test "the same holds for long rows of runs, slopes and extremes" {
   expect_least_error(pixels, palette)
 }
 
+// The lettering is drawn by random codes, so it's always possible. Dense lettering gives the costs
+// their widest spread, and free pixels at the extremes make it as dear as it can be to keep.
+test "the same holds for long rows of dense lettering" {
+  set_time_limit(120s)
+  percent = each(50, 75, 90, 100)
+  var rng = random.new(percent), palette = black_palette
+  for edit stored in palette[..each(1, 16)] {
+    for edit level in stored { level = Level(rng.below(16)) }
+  }
+
+  drawn = List.filled_by(600, _ => Code(rng.below(64)))
+  pixels = show_row(drawn, palette).map(shown => if rng.below(100) < percent {
+    Pixel { rgb: to_rgb(shown), is_lettering: true }
+  } else {
+    Pixel { rgb: [u8(255 * rng.below(2)), u8(255 * rng.below(2)), u8(255 * rng.below(2))] }
+  })
+
+  least = plain_least_error(pixels, palette)
+  expect least < unreachable
+  expect error_of(best_codes(pixels, palette), pixels, palette) == least
+}
+
 // The edge is one level high, so no level between its sides can soften it.
 test "a fringe is split across both sides of an edge" {
   pixels = [u8(0), 0, 17, 17, 17].map(gray => Pixel { rgb: [gray; 3] })
