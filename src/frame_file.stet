@@ -12,6 +12,8 @@
 //   the rest   its codes, highest bit first, padded with zeros to four codes in three bytes
 must not panic
 
+part proofs/frame_file
+
 import ./color { Color }
 import ./display { ChangeLimit, Code, Frame, Row, Side, Write, black_palette, palette_size }
 
@@ -27,17 +29,78 @@ pub table Damage | message: Str {
 }
 
 pub fn pack(frame: Frame) -> List<u8> {
+  claim is_well_formed(result) and holds_frame(result, frame)
+
+  var bytes = pack_header(frame)
+  spec header = bytes
+  spec stride = stride_of(frame.width, frame.change_limit)
+  for y, row in frame.rows {
+    invariant bytes.size == 41 + y * stride and header.is_prefix_of(bytes)
+    invariant every above in 0..y {
+      41 + above * stride + stride <= bytes.size
+        and holds_row(bytes, 41 + above * stride, frame.rows[above])
+    }
+
+    spec before = bytes
+    pack_row(edit bytes, row)
+    prove every above in 0..y { holds_row(bytes, 41 + above * stride, frame.rows[above]) } by {
+      a_row_stays(before, bytes, 41 + above * stride, frame.rows[above])
+    }
+  }
+
+  bytes
+}
+
+fn pack_header(frame: Frame) -> List<u8> {
+  claim result.size == 41 and result.starts_with("HAC6")
+  claim word_at(result, 4) == frame.width and word_at(result, 6) == frame.rows.size
+  claim result[8] == frame.change_limit
+  claim every entry in 0..16 {
+    result[9 + 2 * entry] < 16 and holds_color(result, 9 + 2 * entry, frame.palette[entry])
+  }
+
   var bytes = copy magic.bytes
   bytes.put_be16(frame.width)
   bytes.put_be16(u16(frame.rows.size))
   bytes.push(frame.change_limit)
-  for color in frame.palette { bytes.extend(pack_write(Write { entry: 0, color })) }
-  for row in frame.rows {
-    for write in row.writes { bytes.extend(pack_write(write)) }
-    for group in row.codes.chunks(4) { bytes.extend(pack_group(group)) }
+  spec start = bytes
+  for done, color in frame.palette {
+    invariant bytes.size == 9 + 2 * done and start.is_prefix_of(bytes)
+    invariant every entry in 0..done {
+      bytes[9 + 2 * entry] < 16 and holds_color(bytes, 9 + 2 * entry, frame.palette[entry])
+    }
+
+    bytes.extend(pack_write(Write { entry: 0, color }))
   }
 
   bytes
+}
+
+fn pack_row(edit bytes: List<u8>, row: Row) {
+  spec start = old bytes.size
+  claim (old bytes).is_prefix_of(bytes)
+  claim bytes.size == start + stride_of(row.codes.size, row.writes.size)
+  claim holds_row(bytes, start, row)
+
+  for done, write in row.writes {
+    invariant bytes.size == start + 2 * done and (old bytes).is_prefix_of(bytes)
+    invariant every i in 0..done {
+      holds_color(bytes, start + 2 * i, row.writes[i].color)
+        and row.writes[i].entry == bytes[start + 2 * i] / 16
+    }
+
+    bytes.extend(pack_write(write))
+  }
+
+  spec with_writes = bytes
+  for group in 0..(row.codes.size + 3) / 4 {
+    invariant bytes.size == with_writes.size + 3 * group and with_writes.is_prefix_of(bytes)
+    invariant every x in 0..min(4 * group, row.codes.size) {
+      row.codes[x] == code_in_group(bytes, with_writes.size + 3 * (x / 4), x % 4)
+    }
+
+    bytes.extend(pack_group(row.codes[4 * group..]))
+  }
 }
 
 pub fn unpack(bytes: [u8]) -> Frame fails Damage {
@@ -86,6 +149,8 @@ fn unpack_row(bytes: [u8], start: Size, width: Side, change_limit: ChangeLimit) 
 }
 
 fn pack_write(write: Write) -> [u8; 2] {
+  claim write.entry == result[0] / 16 and holds_color(result, 0, write.color)
+
   [write.entry << 4 | write.color[0], write.color[1] << 4 | write.color[2]]
 }
 
@@ -96,9 +161,12 @@ fn unpack_write(bytes: [u8], at: Size) -> Write {
   Write { entry: bytes[at] >> 4, color: [bytes[at] & 15, bytes[at + 1] >> 4, bytes[at + 1] & 15] }
 }
 
-fn pack_group(group: [Code]) -> [u8; 3] {
+// Packs the first four codes, and zeros for any that are missing.
+fn pack_group(codes: [Code]) -> [u8; 3] {
+  claim every place in 0..4 { code_in_group(result, 0, place) == (codes.get(place) else 0) }
+
   var bits = u32(0)
-  for place, code in group.first_items(4) { bits |= u32(code) << (18 - 6 * place) }
+  for place in 0..4 { bits |= u32(codes.get(place) else 0) << (18 - 6 * place) }
   [u8.wrap(bits >> 16), u8.wrap(bits >> 8), u8.wrap(bits)]
 }
 
