@@ -45,6 +45,9 @@ pub fn Picture.to_ppm(self) -> List<u8> {
 }
 
 pub fn parse(bytes: [u8]) -> Picture fails Damage {
+  claim succeeds == is_well_formed(bytes)
+  claim if succeeds { holds_picture(bytes, result) }
+
   is_gray = bytes.starts_with("P5")
   if not is_gray and not bytes.starts_with("P6") { fail :wrong_magic }
 
@@ -70,6 +73,11 @@ pub fn parse(bytes: [u8]) -> Picture fails Damage {
 fn parse_row(samples: [u8], width: Side, is_gray: Bool) -> List<Rgb> {
   require samples.size >= if is_gray { Int(width) } else { 3 * Int(width) }
   claim result.size == width
+  claim every x, rgb in result {
+    every channel in 0..3 {
+      rgb[channel] == samples[if is_gray { x } else { 3 * x + channel }]
+    }
+  }
 
   if is_gray { return List.filled_by(width, x => [samples[x]; 3]) }
   List.filled_by(width, x => [samples[3 * x], samples[3 * x + 1], samples[3 * x + 2]])
@@ -79,15 +87,101 @@ fn parse_row(samples: [u8], width: Side, is_gray: Bool) -> List<Rgb> {
 fn read_number(bytes: [u8], edit at: Size) -> Int fails Damage {
   require at <= bytes.size
   claim at <= bytes.size
+  claim succeeds == (number_after(bytes, old at) is not none)
+  claim if succeeds {
+    result == number_after(bytes, old at) and at == number_end(bytes, old at)
+  }
 
   var start = bytes.skip(at, whitespace)
+  prove every i in at..start + 1 { blanks_end(bytes, i, false) == blanks_end(bytes, at, false) }
   while bytes.get(start) == '#' {
+    invariant at <= start <= bytes.size
+      and blanks_end(bytes, start, false) == blanks_end(bytes, at, false)
+    invariant start == bytes.size or not is_blank(bytes[start])
+
+    spec hash = start
+    spec line_end = start + bytes[start..].find_in_or_end(line_ends)
+    prove every i in hash + 1..line_end + 1 {
+      blanks_end(bytes, i, true) == blanks_end(bytes, at, false)
+    }
+
     comment_size = bytes[start..].find_in(line_ends) else fail :cut_short
     start = bytes.skip(start + comment_size, whitespace)
+    prove every i in line_end..start + 1 {
+      blanks_end(bytes, i, false) == blanks_end(bytes, at, false)
+    }
   }
 
   if start == bytes.size { fail :cut_short }
   if start == at { fail :bad_header }
   at = bytes.skip(start, digits)
+  prove every i in start..at + 1 { digits_end(bytes, i) == digits_end(bytes, start) }
   bytes[start..at].parse_digits(10) else fail :bad_header
+}
+
+// The rest of this file restates the format a byte at a time, for the claims.
+
+spec fn is_blank(byte: u8) -> Bool { byte is ' ' | '\t' | '\n' | 0x0b | 0x0c | '\r' }
+
+// Where the whitespace and comments at `at` end. A comment runs from a # to the end of its line.
+spec fn blanks_end(bytes: [u8], at: Int, is_in_comment: Bool) -> Int {
+  decreases bytes.size - at
+  claim result >= at and (at > bytes.size or result <= bytes.size)
+
+  byte = bytes.get(at) else return at
+  if is_in_comment { return blanks_end(bytes, at + 1, byte is not '\r' | '\n') }
+  if byte == '#' or is_blank(byte) { blanks_end(bytes, at + 1, byte == '#') } else { at }
+}
+
+spec fn digits_end(bytes: [u8], at: Int) -> Int {
+  decreases bytes.size - at
+  claim result >= at and (at > bytes.size or result <= bytes.size)
+
+  if bytes.get(at) is some('0'..='9') { digits_end(bytes, at + 1) } else { at }
+}
+
+spec fn number_end(bytes: [u8], at: Int) -> Int { digits_end(bytes, blanks_end(bytes, at, false)) }
+
+// The header's next number, which needs at least one blank before it.
+spec fn number_after(bytes: [u8], at: Int) -> Int? {
+  start = blanks_end(bytes, at, false)
+  if at < 0 or start == at or start > bytes.size { return none }
+  bytes[start..number_end(bytes, at)].parse_digits(10)
+}
+
+spec fn width_end(bytes: [u8]) -> Int { number_end(bytes, 2) }
+spec fn height_end(bytes: [u8]) -> Int { number_end(bytes, width_end(bytes)) }
+spec fn samples_start(bytes: [u8]) -> Int { number_end(bytes, height_end(bytes)) + 1 }
+
+spec fn stride_of(bytes: [u8], width: Int) -> Int {
+  if bytes.starts_with("P5") { width } else { 3 * width }
+}
+
+pub spec fn is_well_formed(bytes: [u8]) -> Bool {
+  width = number_after(bytes, 2) else return false
+  height = number_after(bytes, width_end(bytes)) else return false
+  (bytes.starts_with("P5") or bytes.starts_with("P6"))
+    and 1 <= width <= 65535
+    and 1 <= height <= 65535
+    and number_after(bytes, height_end(bytes)) == 255
+    and bytes.get(samples_start(bytes) - 1) is some(byte)
+    and is_blank(byte)
+    and bytes.size == samples_start(bytes) + height * stride_of(bytes, width)
+}
+
+spec fn holds_pixel(bytes: [u8], row_start: Int, x: Int, rgb: Rgb) -> Bool {
+  every channel in 0..3 {
+    bytes.get(row_start + if bytes.starts_with("P5") { x } else { 3 * x + channel }) == rgb[channel]
+  }
+}
+
+// Whether the picture has the file's size, and the file's samples in every pixel.
+pub spec fn holds_picture(bytes: [u8], picture: Picture) -> Bool {
+  number_after(bytes, 2) == Int(picture.width)
+    and number_after(bytes, width_end(bytes)) == picture.rows.size
+    and every y, row in picture.rows {
+      every x, rgb in row {
+        holds_pixel(bytes, samples_start(bytes) + y * stride_of(bytes, picture.width), x, rgb)
+      }
+    }
 }

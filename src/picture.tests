@@ -5,6 +5,10 @@ test "a PPM is written, and read back" {
   expect parse(bytes) == picture
 }
 
+test "any picture is read back as it was written" (picture: Picture) {
+  expect parse(picture.to_ppm()) == picture
+}
+
 test "a PGM is read as shades of gray" {
   expect parse(concat(["P5 2 1 255 ", [0, 200]])).rows == [[[0, 0, 0], [200, 200, 200]]]
 }
