@@ -103,6 +103,29 @@ pub spec fn is_row_shown(colors: [Color], codes: [Code], palette: Palette) -> Bo
   }
 }
 
+// The color of pixel x, where black stands at -1.
+pub spec fn color_at(codes: [Code], palette: Palette, x: Int) -> Color {
+  decreases max(x + 1, 0)
+
+  code = codes.get(x) else return [0, 0, 0]
+  color_after(color_at(codes, palette, x - 1), code, palette)
+}
+
+pub proof fn later_codes_change_nothing(codes: [Code], longer: [Code], palette: Palette, x: Int) {
+  require codes.is_prefix_of(longer), x < codes.size
+
+  claim color_at(longer, palette, x) == color_at(codes, palette, x)
+}
+
+pub spec fn differing_channels(a: Color, b: Color) -> Int {
+  Int(a[0] != b[0]) + Int(a[1] != b[1]) + Int(a[2] != b[2])
+}
+
+// Whether some code shows `next` after `previous`, if these colors are stored.
+pub spec fn can_follow(previous: Color, next: Color, stored: [Color]) -> Bool {
+  stored.has(next) or differing_channels(previous, next) <= 1
+}
+
 pub spec fn written(palette: Palette, writes: [Write]) -> Palette {
   last = writes.last() else return palette
   var after = written(palette, writes[..writes.size - 1])

@@ -6,11 +6,17 @@
 // 16 x 16 costs therefore stand for all the colors.
 //
 // A pixel's costs are relative to that of picking its best palette entry, which keeps them small
-// however wide the row is. Any color is at most four codes away, so no cost is further from 0 than
-// 15 times `inexact_cost`. That's why the wrapping operators here never wrap.
+// however wide the row is. The wrapping operators only spare the vector code its guards. Each sum
+// is claimed to equal the exact one, so none of them wraps.
+must not panic
+
+part proofs/least_costs, proofs/planes
+
 import ./artwork { Pixel }
-import ./color { Channel, Color, Level, black, channel_error, level_count, nearest_level }
-import ./display { Code, Entry, Palette, change_code, next_color, pick_code }
+import ./color { Channel, Color, Level, black, channel_error, level_count, nearest_level, weights }
+import ./display {
+  Code, Entry, Palette, can_follow, change_code, color_after, color_at, next_color, pick_code,
+}
 
 // A cost for each level of one channel.
 type Line = [i32; level_count]
@@ -25,7 +31,13 @@ fn before(channel: Channel) -> Channel { (channel + 2) % 3 }
 // A cost, with the level or entry that has it in the low four bits, so that one `min` finds both.
 type Choice = i32
 
-inline fn choice(cost: i32, index: Int) -> Choice { (cost <<% 4) | i32.wrap(index) }
+inline fn choice(cost: i32, index: Int) -> Choice {
+  proved require -(1 << 27) <= cost < 1 << 27, 0 <= index < 16
+  claim result == 16 * cost + index
+
+  (cost <<% 4) | i32.wrap(index)
+}
+
 inline fn cost_of(chosen: Choice) -> i32 { chosen >> 4 }
 inline fn index_of(chosen: Choice) -> Level { Level(chosen & 15) }
 
@@ -72,6 +84,9 @@ fn costs_for(channel: Channel, sample: u8) -> Line {
 }
 
 inline fn pixel_costs(pixel: Pixel) -> [Line; 3] {
+  claim are_costs_of(result, pixel)
+
+  proof tables_hold_the_costs(pixel)
   lines = if pixel.is_lettering { lettering_costs[..] } else { art_costs[..] }
   [lines[pixel.rgb[0]], lines[256 + Int(pixel.rgb[1])], lines[512 + Int(pixel.rgb[2])]]
 }
@@ -79,11 +94,32 @@ inline fn pixel_costs(pixel: Pixel) -> [Line; 3] {
 // Returns the codes whose colors have the least total error from the pixels, among those that show
 // the lettering exactly. The palette has to hold the colors that `lettering.reserve` gives.
 pub fn best_codes(pixels: [Pixel], palette: Palette) -> List<Code> {
+  spec model = Model { pixels, palette }
+  claim result.size == pixels.size
+  claim every x in 0..pixels.size {
+    model.least_with(x, color_at(result, palette, x))
+      == model.least_after(x, color_at(result, palette, x - 1))
+  }
+
   var (trails, move) = sweep(pixels, palette)
   var codes = List<Code>(), held = black
   for x, pixel in pixels {
-    (code, next_move) = follow(trails[pixels.size - 1 - x], move, held, pixel)
+    invariant codes.size == x
+      and held == color_at(codes, palette, x - 1)
+      and model.is_best_move(x, held, move)
+    invariant every i in 0..x {
+      model.least_with(i, color_at(codes, palette, i))
+        == model.least_after(i, color_at(codes, palette, i - 1))
+    }
+
+    (code, next_move) =
+      follow(trails[pixels.size - 1 - x], move, held, pixel, proof_only(model), proof_only(x))
+    spec earlier = codes
     codes.push(code)
+    prove every i in -1..x { color_at(codes, palette, i) == color_at(earlier, palette, i) } by {
+      display.later_codes_change_nothing(earlier, codes, palette, i)
+    }
+
     held = next_color(held, code, palette)
     move = next_move
   }
@@ -93,9 +129,19 @@ pub fn best_codes(pixels: [Pixel], palette: Palette) -> List<Code> {
 
 // Returns a trail for each pixel, last first, and the first pixel's move.
 simd fn sweep(pixels: [Pixel], palette: Palette) -> (List<Trail>, Move) {
+  spec model = Model { pixels, palette }
+  claim result.0.size == pixels.size and model.is_best_move(0, black, result.1)
+  claim every i, trail in result.0 { model.is_trail(pixels.size - 1 - i, trail) }
+
   var planes = [[[i32(0); level_count]; level_count]; 3], trails = List<Trail>()
   trails.reserve(pixels.size)
-  for pixel in reverse pixels {
+  proof nothing_costs_past_the_end(model, planes)
+  for x, pixel in reverse pixels {
+    invariant trails.size == pixels.size - x and model.are_planes(x, planes)
+    invariant every i, trail in trails { model.is_trail(pixels.size - 1 - i, trail) }
+
+    spec next_planes = planes
+    proof planes_are_small(model, x + 1, planes)
     costs = pixel_costs(pixel)
     pick = best_entry(planes, costs, palette)
     trail = Trail {
@@ -113,16 +159,38 @@ simd fn sweep(pixels: [Pixel], palette: Palette) -> (List<Trail>, Move) {
       after_pick: best_move(planes, palette[index_of(pick)]),
     }
 
-    for channel in 0..3 { step_back(edit planes[channel], channel, trail, costs) }
+    proof trail_is_right(model, x, planes, costs, trail)
+    for channel in 0..3 {
+      invariant every c in 0..3 {
+        if c < channel { model.is_plane(x, c, planes[c]) } else { planes[c] == next_planes[c] }
+      }
+
+      step_back(edit planes[channel], channel, trail, costs, proof_only(model), proof_only(x))
+    }
+
     trails.push(trail)
   }
 
+  proof move_is_best(model, 0, planes, black, best_move(planes, black))
   (trails, best_move(planes, black))
 }
 
 inline fn best_entry(planes: [Plane; 3], costs: [Line; 3], palette: Palette) -> Choice {
+  proved require (every channel in 0..3 {
+    is_small(planes[channel]) and is_cost_line(costs[channel])
+  })
+
+  claim is_best_entry(result, planes, costs, palette)
+
   var best = i32.max_value()
   for entry, [red, green, blue] in palette {
+    invariant every e in 0..entry { cost_of(best) <= entry_cost(planes, costs, palette[e]) }
+    invariant if entry == 0 {
+      best == i32.max_value()
+    } else {
+      cost_of(best) == entry_cost(planes, costs, palette[index_of(best)])
+    }
+
     changing = min(planes[0][green][blue], min(planes[1][blue][red], planes[2][red][green]))
     cost = costs[0][red] +% costs[1][green] +% costs[2][blue] +% min(changing, 0)
     best = min(best, choice(cost, entry))
@@ -132,6 +200,8 @@ inline fn best_entry(planes: [Plane; 3], costs: [Line; 3], palette: Palette) -> 
 }
 
 inline fn best_move(planes: [Plane; 3], held: Color) -> Move {
+  claim is_least_move(result, planes, held)
+
   var best = Move.pick, least = i32(0)
   for channel in 0..3 {
     cost = planes[channel][held[after(channel)]][held[before(channel)]]
@@ -143,10 +213,20 @@ inline fn best_move(planes: [Plane; 3], held: Color) -> Move {
 
 // For each row of the plane, chooses the column whose cost plus `extra` is least.
 inline fn best_in_rows(plane: Plane, extra: Line) -> [Choice; level_count] {
+  proved require is_small(plane), is_cost_line(extra)
+  claim every u in 0..16 { is_best_in_row(result[u], plane, extra, u, 16) }
+
   var best = [i32(0); level_count]
   for u in 0..level_count {
+    invariant every done in 0..u { is_best_in_row(best[done], plane, extra, done, 16) }
+
     var least = i32.max_value()
-    for v in 0..level_count { least = min(least, choice(plane[u][v] +% extra[v], v)) }
+    for v in 0..level_count {
+      invariant is_best_in_row(least, plane, extra, u, v)
+
+      least = min(least, choice(plane[u][v] +% extra[v], v))
+    }
+
     best[u] = least
   }
 
@@ -155,9 +235,18 @@ inline fn best_in_rows(plane: Plane, extra: Line) -> [Choice; level_count] {
 
 // For each column of the plane, chooses the row whose cost plus `extra` is least.
 inline fn best_in_columns(plane: Plane, extra: Line) -> [Choice; level_count] {
+  proved require is_small(plane), is_cost_line(extra)
+  claim every v in 0..16 { is_best_in_column(result[v], plane, extra, v, 16) }
+
   var best = [i32.max_value(); level_count]
   for u in 0..level_count {
-    for v in 0..level_count { best[v] = min(best[v], choice(plane[u][v] +% extra[u], u)) }
+    invariant every v in 0..16 { is_best_in_column(best[v], plane, extra, v, u) }
+
+    for v in 0..level_count {
+      invariant every i in 0..16 { is_best_in_column(best[i], plane, extra, i, u + Int(i < v)) }
+
+      best[v] = min(best[v], choice(plane[u][v] +% extra[u], u))
+    }
   }
 
   best
@@ -166,14 +255,39 @@ inline fn best_in_columns(plane: Plane, extra: Line) -> [Choice; level_count] {
 // Turns the next pixel's plane into this one's. The next pixel may change either held channel. Or
 // it may change the same one again or pick an entry, and then this one is free to take its nearest
 // level.
-inline fn step_back(edit plane: Plane, channel: Channel, trail: Trail, costs: [Line; 3]) {
+inline fn step_back(
+  edit plane: Plane,
+  channel: Channel,
+  trail: Trail,
+  costs: [Line; 3],
+  model: ProofOnly<Model>,
+  x: ProofOnly<Int>,
+) {
+  proved require 0 <= x < model.pixels.size, are_costs_of(costs, model.pixels[x])
+  proved require model.is_trail(x, trail), model.is_plane(x + 1, channel, plane)
+  claim model.is_plane(x, channel, plane)
+
   var by_column = [i32(0); level_count]
   for v in 0..level_count { by_column[v] = min(cost_of(trail.then_after[channel][v]), 0) }
   column_costs = costs[before(channel)]
   for u in 0..level_count {
+    invariant every i in 0..16 {
+      every j in 0..16 {
+        plane[i][j] == model.plane(x + Int(i >= u), channel, Level(i), Level(j))
+      }
+    }
+
     by_row = cost_of(trail.then_before[channel][u])
     row_cost = costs[after(channel)][u] -% cost_of(trail.pick)
     for v in 0..level_count {
+      invariant every i in 0..16 {
+        every j in 0..16 {
+          plane[i][j]
+            == model.plane(x + Int(i > u or (i == u and j >= v)), channel, Level(i), Level(j))
+        }
+      }
+
+      proof plane_steps_back(model, x, trail, channel, Level(u), Level(v))
       plane[u][v] = min(plane[u][v], min(by_column[v], by_row)) +% row_cost +% column_costs[v]
     }
   }
@@ -181,11 +295,43 @@ inline fn step_back(edit plane: Plane, channel: Channel, trail: Trail, costs: [L
 
 // Returns a pixel's code and the next pixel's move, by finding which of `step_back`'s four ways
 // gave the cost of this one's.
-fn follow(trail: Trail, move: Move, held: Color, pixel: Pixel) -> (Code, Move) {
+fn follow(
+  trail: Trail,
+  move: Move,
+  held: Color,
+  pixel: Pixel,
+  model: ProofOnly<Model>,
+  x: ProofOnly<Int>,
+) -> (Code, Move) {
+  proved require 0 <= x < model.pixels.size, pixel == model.pixels[x]
+  proved require model.is_trail(x, trail), model.is_best_move(x, held, move)
+  claim model.is_best_step(x, held, color_after(held, result.0, model.palette), result.1)
+
   :change(channel, cost) = move else return (pick_code(index_of(trail.pick)), trail.after_pick)
 
   costs = pixel_costs(pixel)
   (u, v) = (held[after(channel)], held[before(channel)])
+  proof {
+    plane_steps_back(model, x, trail, channel, u, v)
+    next_change_is_best(model, x, held, channel, nearest_level(pixel.rgb[channel]), channel)
+    next_change_is_best(
+      model,
+      x,
+      held,
+      channel,
+      index_of(trail.then_after[channel][v]),
+      after(channel),
+    )
+    next_change_is_best(
+      model,
+      x,
+      held,
+      channel,
+      index_of(trail.then_before[channel][u]),
+      before(channel),
+    )
+  }
+
   rest = cost + cost_of(trail.pick) - costs[after(channel)][u] - costs[before(channel)][v]
   nearest_code = change_code(channel, nearest_level(pixel.rgb[channel]))
   if rest == 0 { return (nearest_code, :pick) }
