@@ -159,3 +159,9 @@ proof fn a_write_changes_one_entry(palette: Palette, writes: [Write]) {
     a_write_changes_one_entry(palette, writes[..writes.size - 1])
   }
 }
+
+pub proof fn each_color_follows(codes: [Code], palette: Palette, x: Int) {
+  claim if 0 <= x < codes.size {
+    can_follow(color_at(codes, palette, x - 1), color_at(codes, palette, x), palette)
+  }
+}

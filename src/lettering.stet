@@ -3,9 +3,13 @@
 // Three codes can reach any color from any other, so most lettering needs nothing of the palette:
 // the pixels before it can make way. It only needs an entry where it comes too soon after other
 // lettering, or after the black that the row starts from.
+part proofs/lettering
+
 import ./artwork { Artwork, Pixel }
 import ./color { Color, Rgb, black, nearest, to_rgb }
-import ./display { ChangeLimit, palette_size }
+import ./display {
+  ChangeLimit, Code, Palette, can_follow, color_at, differing_channels, palette_size,
+}
 
 pub type Refusal =
   | between_levels(x: Int, y: Int, rgb: Rgb)
@@ -94,4 +98,32 @@ fn schedule(needs: [List<Color>], capacity: Int, change_limit: ChangeLimit) -> L
 
   reserved.reverse()
   reserved
+}
+
+// The rest of this file says what exact lettering is, and what it takes, for the claims.
+
+pub spec fn is_exact(row: [Pixel], codes: [Code], palette: Palette) -> Bool {
+  codes.size == row.size and every x, pixel in row {
+    if pixel.is_lettering { to_rgb(color_at(codes, palette, x)) == pixel.rgb }
+  }
+}
+
+pub spec fn is_marked(row: [Pixel], x: Int) -> Bool { 0 <= x < row.size and row[x].is_lettering }
+
+// Whether codes from pixel x on can get from `held` to the next lettering in time.
+pub spec fn is_in_reach(row: [Pixel], x: Int, held: Color, stored: [Color]) -> Bool {
+  if is_marked(row, x) { return can_follow(held, nearest(row[x].rgb), stored) }
+  if not is_marked(row, x + 1) { return true }
+  ink = nearest(row[x + 1].rgb)
+  differing_channels(held, ink) <= 2 or any near in stored { differing_channels(near, ink) <= 1 }
+}
+
+// Whether a palette with these colors can show the row's lettering.
+pub spec fn serves(stored: [Color], row: [Pixel]) -> Bool {
+  is_in_reach(row, 0, black, stored) and every x, pixel in row {
+    if pixel.is_lettering {
+      to_rgb(nearest(pixel.rgb)) == pixel.rgb
+        and is_in_reach(row, x + 1, nearest(pixel.rgb), stored)
+    }
+  }
 }

@@ -10,13 +10,18 @@
 // is claimed to equal the exact one, so none of them wraps.
 must not panic
 
-part proofs/least_costs, proofs/planes
+part proofs/least_costs, proofs/planes, proofs/best_codes
 
 import ./artwork { Pixel }
-import ./color { Channel, Color, Level, black, channel_error, level_count, nearest_level, weights }
-import ./display {
-  Code, Entry, Palette, can_follow, change_code, color_after, color_at, next_color, pick_code,
+import ./color {
+  Channel, Color, Level, Rgb, black, channel_error, level_count, nearest, nearest_level, to_rgb,
+  weights,
 }
+import ./display {
+  Code, Entry, Palette, can_follow, change_code, color_after, color_at, differing_channels,
+  next_color, pick_code,
+}
+import ./lettering { is_exact, is_in_reach, is_marked, serves }
 
 // A cost for each level of one channel.
 type Line = [i32; level_count]
@@ -58,8 +63,8 @@ data Trail {
   after_pick: Move,
 }
 
-// The cost of a wrong level in lettering. Making way for one pixel can spoil at most four on each
-// side of it, and this is more than eight pixels can cost, so it's never worth paying.
+// The cost of a wrong level in lettering. Making way for one pixel can spoil at most two on each
+// side of it, and this is more than four pixels can cost, so it's never worth paying.
 const inexact_cost = 1 << 23
 
 // Each has a line for each channel and sample, at 256 * channel + sample.
@@ -94,34 +99,40 @@ inline fn pixel_costs(pixel: Pixel) -> [Line; 3] {
 // Returns the codes whose colors have the least total error from the pixels, among those that show
 // the lettering exactly. The palette has to hold the colors that `lettering.reserve` gives.
 pub fn best_codes(pixels: [Pixel], palette: Palette) -> List<Code> {
-  spec model = Model { pixels, palette }
   claim result.size == pixels.size
-  claim every x in 0..pixels.size {
-    model.least_with(x, color_at(result, palette, x))
-      == model.least_after(x, color_at(result, palette, x - 1))
+  claim if serves(palette, pixels) { is_exact(pixels, result, palette) }
+  claim every other: List<Code> {
+    if is_exact(pixels, other, palette) {
+      is_exact(pixels, result, palette)
+        and row_error(pixels, result, palette) <= row_error(pixels, other, palette)
+    }
   }
 
+  spec model = Model { pixels, palette }
   var (trails, move) = sweep(pixels, palette)
   var codes = List<Code>(), held = black
   for x, pixel in pixels {
     invariant codes.size == x
       and held == color_at(codes, palette, x - 1)
       and model.is_best_move(x, held, move)
-    invariant every i in 0..x {
-      model.least_with(i, color_at(codes, palette, i))
-        == model.least_after(i, color_at(codes, palette, i - 1))
-    }
+    invariant model.are_best(codes)
 
     (code, next_move) =
       follow(trails[pixels.size - 1 - x], move, held, pixel, proof_only(model), proof_only(x))
-    spec earlier = codes
+    proof one_more_best_code(model, codes, code)
     codes.push(code)
-    prove every i in -1..x { color_at(codes, palette, i) == color_at(earlier, palette, i) } by {
-      display.later_codes_change_nothing(earlier, codes, palette, i)
-    }
-
     held = next_color(held, code, palette)
     move = next_move
+  }
+
+  proof best_codes_are_exact(model, codes, pixels.size)
+  prove every other: List<Code> {
+    if is_exact(pixels, other, palette) {
+      is_exact(pixels, codes, palette)
+        and row_error(pixels, codes, palette) <= row_error(pixels, other, palette)
+    }
+  } by {
+    no_codes_are_better(model, codes, other)
   }
 
   codes
@@ -347,4 +358,18 @@ fn follow(
   }
 
   (nearest_code, :change(channel, rest))
+}
+
+// The error that NOTES.md defines, for the claims.
+
+spec fn pixel_error(wanted: Rgb, shown: Color) -> Int {
+  opaque
+
+  (red, green, blue) =
+    (17 * shown[0] - wanted[0], 17 * shown[1] - wanted[1], 17 * shown[2] - wanted[2])
+  3 * red * red + 4 * green * green + 2 * blue * blue
+}
+
+spec fn row_error(pixels: [Pixel], codes: [Code], palette: Palette) -> Int {
+  range_list(0, pixels.size).sum(x => pixel_error(pixels[x].rgb, color_at(codes, palette, x)))
 }
