@@ -3,6 +3,8 @@
 // Three codes can reach any color from any other, so most lettering needs nothing of the palette:
 // the pixels before it can make way. It only needs an entry where it comes too soon after other
 // lettering, or after the black that the row starts from.
+must not panic
+
 part proofs/lettering
 
 import ./artwork { Artwork, Pixel }
@@ -34,9 +36,27 @@ fn hex(rgb: Rgb) -> Text { "#{rgb[0].hex(2)}{rgb[1].hex(2)}{rgb[2].hex(2)}" }
 // Returns the colors to keep in each row's palette. No row has more than the palette holds, or more
 // than `change_limit` that the row above lacks.
 pub fn reserve(art: Artwork, change_limit: ChangeLimit) -> List<List<Color>> fails Refusal {
+  claim if succeeds {
+    result.size == art.rows.size and keeps_limits(result, palette_size, change_limit)
+  }
+
+  claim if succeeds {
+    every y, row in art.rows { serves(result[y], row) }
+  }
+
   var needs = List<List<Color>>()
-  for y, row in art.rows { needs.push(colors_needed(row, y)) }
-  schedule(needs, palette_size, change_limit)
+  for y, row in art.rows {
+    invariant needs.size == y and every above in 0..y { serves(needs[above], art.rows[above]) }
+
+    needs.push(colors_needed(row, y))
+  }
+
+  reserved = schedule(needs, palette_size, change_limit)
+  prove every y, row in art.rows { serves(reserved[y], row) } by {
+    more_colors_still_serve(needs[y], reserved[y], row)
+  }
+
+  reserved
 }
 
 fn channels_apart(a: Color, b: Color) -> Int {
@@ -44,10 +64,23 @@ fn channels_apart(a: Color, b: Color) -> Int {
 }
 
 fn colors_needed(row: [Pixel], y: Int) -> List<Color> fails Refusal {
+  claim if succeeds { serves(result, row) }
+
   // A color that's one free pixel after other lettering can use an entry that's a channel off.
   var needed = Set<Color>(), needed_nearly = Set<Color>()
   var previous = black, previous_x = -1
   for x, pixel in row {
+    invariant -1 <= previous_x < x and fixed_color(row, previous_x) == previous
+    invariant every i in previous_x + 1..x { not is_marked(row, i) }
+    invariant every i in 0..x {
+      if is_marked(row, i) {
+        ink = nearest(row[i].rgb)
+        to_rgb(ink) == row[i].rgb
+          and (not needs_own_entry(row, i) or needed.has(ink))
+          and (not needs_near_entry(row, i) or needed_nearly.has(ink))
+      }
+    }
+
     if not pixel.is_lettering { continue }
     exact = nearest(pixel.rgb)
     if to_rgb(exact) != pixel.rgb { fail :between_levels(x, y, pixel.rgb) }
@@ -59,11 +92,18 @@ fn colors_needed(row: [Pixel], y: Int) -> List<Color> fails Refusal {
     (previous, previous_x) = (exact, x)
   }
 
+  spec exactly = needed
   for wanted in needed_nearly {
+    invariant every stored in exactly { needed.has(stored) }
+    invariant every ink in needed_nearly {
+      _rest.has(ink) or any stored in needed { differing_channels(stored, ink) <= 1 }
+    }
+
     if not needed.any(stored => channels_apart(stored, wanted) <= 1) { needed.add(wanted) }
   }
 
   if needed.size > palette_size { fail :too_many_colors(y, needed.size) }
+  proof entries_serve(needed.keys(), row)
   needed.keys()
 }
 
@@ -76,28 +116,88 @@ data Hold { color: Color, last_needed: Int }
 // there is one.
 fn schedule(needs: [List<Color>], capacity: Int, change_limit: ChangeLimit) -> List<List<Color>>
     fails Refusal {
-  var last_rows = Map<Color, Int>(), own_holds = List<List<Hold>>()
-  for y, colors in needs {
-    own_holds.push(colors.map(needed => Hold {
-      color: needed,
-      last_needed: last_rows.get(needed) else -1,
-    }))
+  claim if succeeds {
+    result.size == needs.size and keeps_limits(result, capacity, change_limit)
+  }
 
-    for needed in colors { last_rows[needed] = y }
+  claim if succeeds {
+    every y, colors in needs { has_all(result[y], colors) }
   }
 
   var reserved = List<List<Color>>(), holds = List<Hold>()
+  own_holds = holds_for(needs)
   for y, own in reverse own_holds {
-    holds.retain(hold => hold.last_needed != y)
-    holds.sort_by(hold => hold.last_needed)
-    holds.remove_range(0, min(holds.size, change_limit))
-    holds.extend(own)
+    invariant reserved.size == needs.size - y and are_holds_at(needs, y, holds)
+    invariant reserved.size == 0 or reserved[reserved.size - 1] == colors_of(holds)
+    invariant every i, colors in reserved {
+      colors.size <= capacity and has_all(colors, needs[needs.size - 1 - i])
+    }
+
+    invariant every i in 1..reserved.size {
+      count_lacking(reserved[i], reserved[i - 1]) <= change_limit
+    }
+
+    hold_above(edit holds, own, y, change_limit, proof_only(needs))
     if holds.size > capacity { fail :too_few_changes(y) }
     reserved.push(holds.map(hold => hold.color))
   }
 
   reserved.reverse()
   reserved
+}
+
+// Returns a hold for each color that each row needs.
+fn holds_for(needs: [List<Color>]) -> List<List<Hold>> {
+  claim result.size == needs.size
+  claim every y, own in result { colors_of(own) == needs[y] and are_holds_at(needs, y, own) }
+
+  var last_rows = Map<Color, Int>(), own_holds = List<List<Hold>>()
+  for y, colors in needs {
+    invariant own_holds.size == y
+    invariant every i, own in own_holds {
+      colors_of(own) == needs[i] and are_holds_at(needs, i, own)
+    }
+
+    invariant every color: Color { (last_rows.get(color) else -1) == last_need(needs, y, color) }
+
+    own_holds.push(colors.map(needed => Hold {
+      color: needed,
+      last_needed: last_rows.get(needed) else -1,
+    }))
+
+    for i, needed in colors {
+      invariant every color: Color {
+        (last_rows.get(color) else -1)
+          == if colors[..i].has(color) { y } else { last_need(needs, y, color) }
+      }
+
+      last_rows[needed] = y
+    }
+  }
+
+  own_holds
+}
+
+// Turns the holds of the row below into those of row y.
+fn hold_above(
+  edit holds: List<Hold>,
+  own: [Hold],
+  y: Int,
+  change_limit: ChangeLimit,
+  needs: ProofOnly<List<List<Color>>>,
+) {
+  proved require 0 <= y < needs.size, are_holds_at(needs, y + 1, holds)
+  proved require colors_of(own) == needs[y], are_holds_at(needs, y, own)
+  claim are_holds_at(needs, y, holds) and has_all(colors_of(holds), needs[y])
+  claim count_lacking(colors_of(holds), colors_of(old holds)) <= change_limit
+
+  holds.retain(hold => hold.last_needed != y)
+  holds.sort_by(hold => hold.last_needed)
+  spec waiting = holds
+  prove every hold in waiting { (old holds).has(hold) and hold.last_needed != y }
+  holds.remove_range(0, min(holds.size, change_limit))
+  holds.extend(own)
+  proof only_loads_are_new(old holds, waiting, holds, y, change_limit)
 }
 
 // The rest of this file says what exact lettering is, and what it takes, for the claims.
@@ -126,4 +226,17 @@ pub spec fn serves(stored: [Color], row: [Pixel]) -> Bool {
         and is_in_reach(row, x + 1, nearest(pixel.rgb), stored)
     }
   }
+}
+
+pub spec fn has_all(stored: [Color], colors: [Color]) -> Bool {
+  every color in colors { stored.has(color) }
+}
+
+pub spec fn count_lacking(stored: [Color], colors: [Color]) -> Int {
+  colors.count(color => not stored.has(color))
+}
+
+pub spec fn keeps_limits(reserved: [List<Color>], capacity: Int, change_limit: Int) -> Bool {
+  (every colors in reserved { colors.size <= capacity })
+    and every y in 1..reserved.size { count_lacking(reserved[y - 1], reserved[y]) <= change_limit }
 }

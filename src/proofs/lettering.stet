@@ -21,3 +21,81 @@ pub proof fn exact_lettering_is_served(row: [Pixel], codes: [Code], palette: Pal
     color.levels_round_to_themselves(color_at(codes, palette, x))
   }
 }
+
+pub proof fn more_colors_still_serve(colors: [Color], stored: [Color], row: [Pixel]) {
+  require serves(colors, row), has_all(stored, colors)
+
+  claim serves(stored, row)
+}
+
+// The color that pixel x has to have, where black stands at -1.
+spec fn fixed_color(row: [Pixel], x: Int) -> Color? {
+  if x == -1 { black } else if is_marked(row, x) { nearest(row[x].rgb) } else { none }
+}
+
+spec fn needs_own_entry(row: [Pixel], x: Int) -> Bool {
+  is_marked(row, x)
+    and fixed_color(row, x - 1) is some(previous)
+    and differing_channels(previous, nearest(row[x].rgb)) > 1
+}
+
+spec fn needs_near_entry(row: [Pixel], x: Int) -> Bool {
+  is_marked(row, x)
+    and not is_marked(row, x - 1)
+    and fixed_color(row, x - 2) is some(previous)
+    and differing_channels(previous, nearest(row[x].rgb)) == 3
+}
+
+proof fn entries_serve(stored: [Color], row: [Pixel]) {
+  require every x in 0..row.size {
+    if is_marked(row, x) {
+      ink = nearest(row[x].rgb)
+      to_rgb(ink) == row[x].rgb
+        and (not needs_own_entry(row, x) or stored.has(ink))
+        and (not needs_near_entry(row, x)
+          or any near in stored { differing_channels(near, ink) <= 1 })
+    }
+  }
+
+  claim serves(stored, row)
+}
+
+// The nearest row above y that needs the color, or -1.
+spec fn last_need(needs: [List<Color>], y: Int, color: Color) -> Int {
+  decreases max(y, 0)
+  claim -1 <= result < max(y, 0)
+
+  if y <= 0 or y > needs.size { return -1 }
+  if needs[y - 1].has(color) { y - 1 } else { last_need(needs, y - 1, color) }
+}
+
+spec fn colors_of(holds: [Hold]) -> [Color] { holds.map(hold => hold.color) }
+
+spec fn are_holds_at(needs: [List<Color>], y: Int, holds: [Hold]) -> Bool {
+  every hold in holds { hold.last_needed == last_need(needs, y, hold.color) }
+}
+
+proof fn only_loads_are_new(
+  below: [Hold],
+  waiting: [Hold],
+  holds: [Hold],
+  y: Int,
+  limit: ChangeLimit,
+) {
+  stored = colors_of(holds)
+  loads = min(waiting.size, limit)
+
+  require is_permutation(waiting, below.filter(hold => hold.last_needed != y))
+  require waiting[loads..].is_prefix_of(holds)
+  require every hold in below { hold.last_needed != y or stored.has(hold.color) }
+
+  claim count_lacking(stored, colors_of(below)) <= limit
+
+  prove every hold in waiting[loads..] { stored.has(hold.color) }
+  prove waiting[loads..].count(hold => not stored.has(hold.color)) == 0
+  prove waiting == waiting[..loads] + waiting[loads..]
+  prove waiting.count(hold => not stored.has(hold.color)) <= limit
+  prove below.filter(hold => hold.last_needed != y).count(hold => not stored.has(hold.color))
+    <= limit
+  prove below.count(hold => not stored.has(hold.color)) <= limit
+}
