@@ -54,6 +54,8 @@ pub fn encode(art: Artwork, change_limit: ChangeLimit, dithers: Bool = false) ->
 }
 
 fn fit(art: Artwork, reserved: [List<Color>], change_limit: ChangeLimit) -> Frame {
+  proved require lettering.keeps_limits(reserved, palette_size, change_limit)
+
   palettes = planner.plan(art, reserved, change_limit)
   rows = parallel.filled_by(art.rows.size, y => Row {
     writes: writes_between(palettes[max(y - 1, 0)], palettes[y], change_limit),

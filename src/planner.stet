@@ -4,10 +4,15 @@
 // lists the edges in the next few rows, estimates what each would cost with and without a nearby
 // palette color, and swaps in the colors that save the most. It only works with estimates, and the
 // search then makes the best of each palette.
+must not panic
+
+part proofs/planner
+
 import parallel
 import ./artwork { Artwork, Pixel }
 import ./color { Color, black, level_count, nearest, weights }
-import ./display { ChangeLimit, Entry, Palette, black_palette, palette_size }
+import ./display { ChangeLimit, Entry, Palette, black_palette, changed_entries, palette_size }
+import ./lettering { count_lacking, has_all, keeps_limits }
 
 // How many colors are tried side by side for each swap.
 const candidate_count = 32
@@ -26,10 +31,24 @@ data Edge {
 // entries, and holds the colors that `lettering.reserve` gave for that row.
 pub fn plan(art: Artwork, reserved: [List<Color>], change_limit: ChangeLimit) -> List<Palette> {
   require reserved.size == art.rows.size
+  proved require keeps_limits(reserved, palette_size, change_limit)
+  claim result.size == reserved.size
+    and every y, palette in result { has_all(palette, reserved[y]) }
+  claim every y in 1..result.size { changed_entries(result[y - 1], result[y]) <= change_limit }
 
   edges = parallel.map(art.rows, row => edges_in(row))
   var palettes = List<Palette>(), palette = black_palette
   for y in 0..edges.size {
+    invariant palettes.size == y and (y == 0 or palettes[y - 1] == palette)
+    invariant every i in 0..y { has_all(palettes[i], reserved[i]) }
+    invariant every i in 1..y {
+      changed_entries(palettes[i - 1], palettes[i]) <= change_limit
+    }
+
+    proof if y > 0 {
+      more_colors_lack_fewer(reserved[y - 1], palette, reserved[y])
+    }
+
     // The first palette is loaded whole, and gets extra swaps to correct its early choices.
     swaps = if y == 0 { 2 * palette_size } else { Int(change_limit) }
     if swaps > 0 {
@@ -98,7 +117,14 @@ data Swap { entry: Entry, color: Color, saving: F32 }
 
 // Makes up to `swaps` changes: first those that the reserved colors need, and then any that help.
 fn improve(edit palette: Palette, edges: [Edge], reserved: [Color], swaps: Int) {
-  for _ in 0..swaps {
+  proved require reserved.size <= palette_size, count_lacking(palette, reserved) <= swaps
+  claim has_all(palette, reserved) and changed_entries(old palette, palette) <= swaps
+
+  for done in 0..swaps {
+    invariant count_lacking(palette, reserved) <= swaps - done
+    invariant changed_entries(old palette, palette) <= done
+
+    proof a_missing_color_has_room(palette, reserved)
     services = serve(edges, palette)
     missing = reserved.first_where(wanted => not palette.has(wanted))
     colors = if missing is some(wanted) {
@@ -109,14 +135,25 @@ fn improve(edit palette: Palette, edges: [Edge], reserved: [Color], swaps: Int) 
 
     best = best_swap(edges, services, colors, unreserved_entries(palette, reserved)) else return
     if missing is none and best.saving <= 0.0 { return }
+    proof {
+      a_swap_changes_one_entry(old palette, palette, best.entry, best.color)
+      a_swap_loses_nothing(palette, reserved, best.entry, best.color)
+    }
+
     palette[best.entry] = best.color
   }
 }
 
 // If the palette has a reserved color twice, the second is free to go.
 fn unreserved_entries(palette: Palette, reserved: [Color]) -> List<Entry> {
+  claim every entry: Entry { result.has(entry) == is_unreserved(palette, reserved, entry) }
+
   var entries = List<Entry>()
   for entry, stored in palette {
+    invariant every e: Entry {
+      entries.has(e) == (e < entry and is_unreserved(palette, reserved, e))
+    }
+
     if not reserved.has(stored) or palette[..entry].has(stored) { entries.push(Entry(entry)) }
   }
 
@@ -155,6 +192,8 @@ inline fn lesser(a: F32, b: F32) -> F32 {
 }
 
 simd fn serve(edges: [Edge], palette: Palette) -> List<Service> {
+  claim result.size == edges.size
+
   lanes = lanes_of(palette)
   var services = List<Service>()
   for edge in edges {
@@ -175,6 +214,8 @@ simd fn serve(edges: [Edge], palette: Palette) -> List<Service> {
 
 // Returns the colors whose edges cost the most.
 fn candidates(edges: [Edge], services: [Service]) -> [Color; candidate_count] {
+  require services.size == edges.size
+
   var totals = [[[F32(0); level_count]; level_count]; level_count], seen = List<Color>()
   for i, edge in edges {
     if services[i].cost == 0.0 { continue }
@@ -197,6 +238,13 @@ simd fn best_swap(
   colors: [Color; candidate_count],
   entries: [Entry],
 ) -> Swap? {
+  require services.size == edges.size
+  claim if result is some(swap) {
+    entries.has(swap.entry) and colors.has(swap.color)
+  } else {
+    entries.is_empty()
+  }
+
   lanes = lanes_of(colors)
 
   // What each color would save as a 17th entry, and how much of that is lost by evicting each
