@@ -32,6 +32,12 @@ pub fn unmarked(source: Picture) -> Artwork {
   Artwork { width: source.width, rows: source.rows.map(row => row.map(rgb => Pixel { rgb })) }
 }
 
+pub spec fn has_same_lettering(a: [Pixel], b: [Pixel]) -> Bool {
+  a.size == b.size and every x, pixel in a {
+    if pixel.is_lettering or b[x].is_lettering { b[x] == pixel }
+  }
+}
+
 test "even a faint mark counts, and a mask has to be the picture's size" {
   source = Picture { width: 2, rows: [[[1, 2, 3], [4, 5, 6]]] }
   art = marked(source, Picture { width: 2, rows: [[[0, 0, 0], [0, 0, 1]]] })

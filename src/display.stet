@@ -165,3 +165,9 @@ pub proof fn each_color_follows(codes: [Code], palette: Palette, x: Int) {
     can_follow(color_at(codes, palette, x - 1), color_at(codes, palette, x), palette)
   }
 }
+
+pub proof fn shown_colors_are_known(colors: [Color], codes: [Code], palette: Palette) {
+  require is_row_shown(colors, codes, palette)
+
+  claim every x in 0..codes.size { colors[x] == color_at(codes, palette, x) }
+}

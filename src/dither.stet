@@ -1,11 +1,16 @@
 // Breaks up the bands that 16 levels leave in a smooth gradient.
-import ./artwork { Artwork }
+must not panic
+
+import ./artwork { Artwork, has_same_lettering }
 
 // A Bayer matrix. No offset is over half a level, so a color that the display has stays as it is.
 const offsets: [[Int; 4]; 4] = [[-8, 0, -6, 2], [4, -4, 6, -2], [-5, 3, -7, 1], [7, -1, 5, -3]]
 
 // Returns the artwork for the search to aim at. The lettering is left alone.
 pub fn apply(art: Artwork) -> Artwork {
+  claim result.width == art.width and result.rows.size == art.rows.size
+  claim every y, row in art.rows { has_same_lettering(result.rows[y], row) }
+
   var dithered = art
   for y, edit row in dithered.rows {
     for x, edit pixel in row {

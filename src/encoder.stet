@@ -1,13 +1,18 @@
 // Turns artwork into display bytes and their preview.
+must not panic
+
+part proofs/encoder
+
 import parallel
-import ./artwork { Artwork }
+import ./artwork { Artwork, Pixel, has_same_lettering }
 import ./color { Color }
 import ./display {
-  ChangeLimit, Frame, Palette, Row, Write, changed_entries, palette_after, palette_size,
+  ChangeLimit, Frame, Palette, Row, Write, changed_entries, color_at, palette_after, palette_size,
+  written,
 }
 import ./dither
 import ./frame_file
-import ./lettering
+import ./lettering { is_exact, serves }
 import ./picture { Picture }
 import ./planner
 import ./search
@@ -18,15 +23,19 @@ pub type Encoding { pub readonly bytes: List<u8>, frame: Frame, pub readonly pre
   claim frame_file.is_well_formed(@bytes) and frame_file.holds_frame(@bytes, @frame)
   claim @preview == picture.of_frame(@frame)
 
-fn Encoding.of(take bytes: List<u8>) -> Encoding {
-  frame = frame_file.unpack(bytes) catch _ { panic("a frame that was just packed is damaged") }
+fn Encoding.of(fitted: Frame) -> Encoding {
+  claim result.frame == fitted
+
+  bytes = frame_file.pack(fitted)
+  frame = frame_file.unpack(bytes) catch _ { never }
+  proof frame_file.holds_one_frame(bytes, frame, fitted)
   preview = picture.of_frame(frame)
   Encoding { bytes, frame, preview }
 }
 
-// The planner and the search aren't proved, so their work is checked here, on every call.
 pub fn encode(art: Artwork, change_limit: ChangeLimit, dithers: Bool = false) -> Encoding {
-  // No row changes more palette entries than the hardware allows.
+  // The header has the limit that was asked for, and no row changes more palette entries than that.
+  claim if succeeds { result.frame.change_limit == change_limit }
   claim if succeeds {
     every y in 0..result.frame.rows.size {
       changed_entries(palette_after(result.frame, y), palette_after(result.frame, y + 1))
@@ -39,10 +48,12 @@ pub fn encode(art: Artwork, change_limit: ChangeLimit, dithers: Bool = false) ->
 
   reserved = lettering.reserve(art, change_limit)
   target = if dithers { dither.apply(art) } else { art }
-  encoding = Encoding.of(frame_file.pack(fit(target, reserved, change_limit)))
-  if encoding.frame.change_limit != change_limit { panic("the bytes have another change limit") }
-  if not shows_lettering(encoding.preview, art) { panic("the lettering came out wrong") }
+  prove every y, row in target.rows { serves(reserved[y], row) } by {
+    same_lettering_is_served(reserved[y], row, art.rows[y])
+  }
 
+  encoding = Encoding.of(fit(target, reserved, change_limit))
+  proof preview_has_the_lettering(encoding.frame, encoding.preview, target, art)
   prove every y in 0..encoding.frame.rows.size {
     changed_entries(palette_after(encoding.frame, y), palette_after(encoding.frame, y + 1))
       <= change_limit
@@ -54,7 +65,10 @@ pub fn encode(art: Artwork, change_limit: ChangeLimit, dithers: Bool = false) ->
 }
 
 fn fit(art: Artwork, reserved: [List<Color>], change_limit: ChangeLimit) -> Frame {
+  proved require reserved.size == art.rows.size
   proved require lettering.keeps_limits(reserved, palette_size, change_limit)
+  proved require every y, row in art.rows { serves(reserved[y], row) }
+  claim result.change_limit == change_limit and shows_lettering(result, art)
 
   palettes = planner.plan(art, reserved, change_limit)
   rows = parallel.filled_by(art.rows.size, y => Row {
@@ -62,34 +76,45 @@ fn fit(art: Artwork, reserved: [List<Color>], change_limit: ChangeLimit) -> Fram
     codes: search.best_codes(art.rows[y], palettes[y]),
   })
 
-  Frame { width: art.width, change_limit, palette: palettes[0], rows }
+  frame = Frame { width: art.width, change_limit, palette: palettes[0], rows }
+  prove every y in 0..art.rows.size { palette_after(frame, y + 1) == palettes[y] }
+  prove every y, row in art.rows { serves(palettes[y], row) } by {
+    lettering.more_colors_still_serve(reserved[y], palettes[y], row)
+  }
+
+  frame
 }
 
 // Returns exactly `count` writes that turn one palette into the next.
 fn writes_between(above: Palette, palette: Palette, count: ChangeLimit) -> List<Write> {
+  proved require changed_entries(above, palette) <= count
+  claim result.size == count and written(above, result) == palette
+
   var writes = List<Write>()
   for entry in 0..palette_size {
+    invariant writes.size == range_list(0, entry).count(e => above[e] != palette[e])
+    invariant every e in 0..16 {
+      written(above, writes)[e] == if e < entry { palette[e] } else { above[e] }
+    }
+
     if palette[entry] != above[entry] {
       writes.push(Write { entry: u8(entry), color: palette[entry] })
     }
   }
 
-  if writes.size > count { panic("the plan changes more entries than the hardware can") }
-  writes.grow_to(count, Write { entry: 0, color: palette[0] })
+  while writes.size < count {
+    invariant writes.size <= count and written(above, writes) == palette
+
+    writes.push(Write { entry: 0, color: palette[0] })
+  }
+
   writes
 }
 
-fn shows_lettering(preview: Picture, art: Artwork) -> Bool {
-  claim result == has_exact_lettering(preview, art)
-
-  if preview.width != art.width or preview.rows.size != art.rows.size { return false }
-  for y, row in art.rows {
-    for x, pixel in row {
-      if pixel.is_lettering and preview.rows[y][x] != pixel.rgb { return false }
-    }
+spec fn shows_lettering(frame: Frame, art: Artwork) -> Bool {
+  frame.width == art.width and frame.rows.size == art.rows.size and every y, row in art.rows {
+    is_exact(row, frame.rows[y].codes, palette_after(frame, y + 1))
   }
-
-  true
 }
 
 spec fn has_exact_lettering(preview: Picture, art: Artwork) -> Bool {
