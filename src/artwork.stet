@@ -11,13 +11,7 @@ pub data Artwork { width: Side, rows: List<List<Pixel>> }
 // Any pixel that isn't black in the mask is lettering. Returns none if the mask is another size.
 pub fn marked(source: Picture, mask: Picture) -> Artwork? {
   claim (result is not none) == (mask.width == source.width and mask.rows.size == source.rows.size)
-  claim if result is some(art) {
-    art.width == source.width and art.rows.size == source.rows.size and every y, row in art.rows {
-      every x, pixel in row {
-        pixel.rgb == source.rows[y][x] and pixel.is_lettering == (mask.rows[y][x] != [0, 0, 0])
-      }
-    }
-  }
+  claim if result is some(art) { has_colors_of(art, source) and has_marks_of(art, mask) }
 
   if mask.width != source.width or mask.rows.size != source.rows.size { return none }
   rows = List.filled_by(source.rows.size, y => List.filled_by(source.width, x => Pixel {
@@ -29,7 +23,27 @@ pub fn marked(source: Picture, mask: Picture) -> Artwork? {
 }
 
 pub fn unmarked(source: Picture) -> Artwork {
+  claim has_colors_of(result, source) and has_no_marks(result)
+
   Artwork { width: source.width, rows: source.rows.map(row => row.map(rgb => Pixel { rgb })) }
+}
+
+pub spec fn has_colors_of(art: Artwork, source: Picture) -> Bool {
+  art.width == source.width and art.rows.size == source.rows.size and every y, row in art.rows {
+    every x, pixel in row { pixel.rgb == source.rows[y][x] }
+  }
+}
+
+pub spec fn has_marks_of(art: Artwork, mask: Picture) -> Bool {
+  art.width == mask.width and art.rows.size == mask.rows.size and every y, row in art.rows {
+    every x, pixel in row { pixel.is_lettering == (mask.rows[y][x] != [0, 0, 0]) }
+  }
+}
+
+pub spec fn has_no_marks(art: Artwork) -> Bool {
+  every row in art.rows {
+    every pixel in row { not pixel.is_lettering }
+  }
 }
 
 pub spec fn has_same_lettering(a: [Pixel], b: [Pixel]) -> Bool {

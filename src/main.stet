@@ -1,8 +1,10 @@
 // The command line and the files. The other modules only compute.
+must not panic
+
 import cli
 import io
 import system
-import ./artwork { Artwork }
+import ./artwork { Artwork, has_colors_of, has_marks_of, has_no_marks }
 import ./display { ChangeLimit }
 import ./encoder { Encoding }
 import ./frame_file
@@ -46,6 +48,21 @@ table Problem  | exit_code: u8 {
 
 data Failure { problem: Problem, message: Text }
 
+// Only the two commands touch files, and each is given what the command line says.
+claim never uses files except [encode, decode]
+
+claim before encode(art, options) {
+  last cli.read<Command>(_, _, _, _, _) returned :encode(file, given)
+    and art == file.path()
+    and options == given
+}
+
+claim before decode(path, preview) {
+  last cli.read<Command>(_, _, _, _, _) returned :decode(file, given)
+    and path == file.path()
+    and preview == given.preview.path()
+}
+
 fn bad_input(message: Str) -> Failure { Failure { problem: :bad_input, message } }
 
 fn read_file(path: Path) -> List<u8> {
@@ -87,9 +104,47 @@ fn read_marks(source: Picture, mask: Path?) -> Artwork {
 }
 
 fn encode(art: Path, options: Encode) {
+  spec out_path = options.out.path()
+  spec preview_path = options.preview.path()
+  spec mask_path = options.lettering?.path()
+
+  // What's encoded is the artwork's file, with the mask's marks and the options that were given.
+  claim encoder.encode.calls.size <= 1
+  claim before encoder.encode(marked, change_limit, dithers) {
+    is_as_supplied(marked, art, mask_path)
+      and change_limit == options.changes
+      and dithers == options.dither
+  }
+
   // Nothing is written for a picture that's refused.
   claim before io.save(_, _, _) { encoder.encode returned _ }
   claim never uses files except [files.read, io.save]
+
+  // The preview is emptied, then the bytes are saved, and then their preview is. Each of those
+  // comes only once the one before has succeeded, and is durable.
+  claim before io.save(path, bytes, durable) {
+    durable and io.save never failed and any encoder.encode returned encoding {
+      match io.save.calls.size {
+        0 => path == preview_path and bytes.is_empty()
+        1 => path == out_path and bytes == encoding.bytes
+        2 => path == preview_path and bytes == encoding.preview.to_ppm()
+        else => false
+      }
+    }
+  }
+
+  claim if succeeds { io.save.calls.size == 3 and io.save never failed }
+
+  // No input is overwritten, and nor is one output by the other.
+  claim before io.save(path, _, _) { are_distinct(path, art) }
+  claim before io.save(path, _, _) {
+    if mask_path is some(mask) { are_distinct(path, mask) }
+  }
+
+  claim before io.save(_, _, _) { are_distinct(preview_path, out_path) }
+  claim before io.save(_, _, _) {
+    io.save.calls.size != 1 or after io.save returned _ { are_distinct(preview_path, out_path) }
+  }
 
   (mask, out, preview) = (options.lettering?.path(), options.out.path(), options.preview.path())
   for output in [out, preview] {
@@ -111,6 +166,18 @@ fn encode(art: Path, options: Encode) {
 }
 
 fn decode(path: Path, preview: Path) {
+  // All that's written is what the display shows for the file, and never over that file.
+  claim before io.save(to, ppm, _) {
+    to == preview and are_distinct(preview, path) and any io.read(from, _) returned bytes {
+      from == path and any frame_file.unpack(_) returned frame {
+        frame_file.holds_frame(bytes, frame) and ppm == picture.of_frame(frame).to_ppm()
+      }
+    }
+  }
+
+  claim never uses files except [files.read, io.save]
+  claim if succeeds { io.save returned _ }
+
   check_distinct(preview, path)
   frame = frame_file.unpack(read_file(path)) catch frame_file.Damage(damage) {
     fail bad_input("{path}: {damage.message}")
@@ -131,4 +198,27 @@ fn main() -> u8 {
   }
 
   0
+}
+
+// The rest of this file says what the commands have found out, for the claims.
+
+spec fn are_distinct(output: Path, other: Path) -> Bool {
+  io.is_same_file(output, other) returned false
+}
+
+spec fn was_read_from(path: Path, parsed: Picture) -> Bool {
+  any io.read(from, _) returned bytes { from == path and picture.holds_picture(bytes, parsed) }
+}
+
+spec fn is_as_supplied(marked: Artwork, art: Path, mask: Path?) -> Bool {
+  (any read_picture(_) returned source {
+    was_read_from(art, source) and has_colors_of(marked, source)
+  })
+    and if mask is some(path) {
+      any read_picture(_) returned marks {
+        was_read_from(path, marks) and has_marks_of(marked, marks)
+      }
+    } else {
+      has_no_marks(marked)
+    }
 }

@@ -5,7 +5,7 @@ import ./picture { Picture }
 // A pixel is counted as a fringe if a channel is wrong by more than this.
 const fringe_threshold = 2 * level_step
 
-pub data Quality { pixels: Int, fringe_pixels: Int, squared_error: Int }
+pub data Quality { pixels: Size, fringe_pixels: Int, squared_error: Int }
 
 pub fn measure(art: Picture, preview: Picture) -> Quality {
   require preview.width == art.width, preview.rows.size == art.rows.size
