@@ -46,6 +46,26 @@ pub fn encode(art: Artwork, change_limit: ChangeLimit, dithers: Bool = false) ->
   // Every pixel of lettering has exactly the color that was supplied.
   claim if succeeds { has_exact_lettering(result.preview, art) }
 
+  // Lettering that some frame shows isn't refused, unless that frame relies on the case in
+  // NOTES.md.
+  claim every frame: Frame {
+    if frame.change_limit == change_limit
+        and shows_lettering(frame, art)
+        and has_own_entries(frame, art) {
+      succeeds
+    }
+  }
+
+  prove every frame: Frame {
+    if frame.change_limit == change_limit
+        and shows_lettering(frame, art)
+        and has_own_entries(frame, art) {
+      lettering.would_do(palettes_of(frame), art, change_limit)
+    }
+  } by {
+    its_palettes_would_do(frame, art)
+  }
+
   reserved = lettering.reserve(art, change_limit)
   target = if dithers { dither.apply(art) } else { art }
   prove every y, row in target.rows { serves(reserved[y], row) } by {
@@ -115,6 +135,10 @@ spec fn shows_lettering(frame: Frame, art: Artwork) -> Bool {
   frame.width == art.width and frame.rows.size == art.rows.size and every y, row in art.rows {
     is_exact(row, frame.rows[y].codes, palette_after(frame, y + 1))
   }
+}
+
+spec fn has_own_entries(frame: Frame, art: Artwork) -> Bool {
+  every y, row in art.rows { lettering.has_own_entries(palette_after(frame, y + 1), row) }
 }
 
 spec fn has_exact_lettering(preview: Picture, art: Artwork) -> Bool {

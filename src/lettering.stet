@@ -5,12 +5,13 @@
 // lettering, or after the black that the row starts from.
 must not panic
 
-part proofs/lettering
+part proofs/lettering, proofs/refusals
 
 import ./artwork { Artwork, Pixel }
 import ./color { Color, Rgb, black, nearest, to_rgb }
 import ./display {
-  ChangeLimit, Code, Palette, can_follow, color_at, differing_channels, palette_size,
+  ChangeLimit, Code, Palette, can_follow, changed_entries, color_at, differing_channels,
+  palette_size,
 }
 
 pub type Refusal =
@@ -44,11 +45,20 @@ pub fn reserve(art: Artwork, change_limit: ChangeLimit) -> List<List<Color>> fai
     every y, row in art.rows { serves(result[y], row) }
   }
 
+  claim every palettes: List<Palette> {
+    if would_do(palettes, art, change_limit) { succeeds }
+  }
+
   var needs = List<List<Color>>()
   for y, row in art.rows {
     invariant needs.size == y and every above in 0..y { serves(needs[above], art.rows[above]) }
+    invariant every above in 0..y { is_unavoidable(needs[above], art.rows[above]) }
 
     needs.push(colors_needed(row, y))
+  }
+
+  prove every palettes: List<Palette> {
+    if would_do(palettes, art, change_limit) { is_schedule(palettes, needs, change_limit) }
   }
 
   reserved = schedule(needs, palette_size, change_limit)
@@ -64,13 +74,18 @@ fn channels_apart(a: Color, b: Color) -> Int {
 }
 
 fn colors_needed(row: [Pixel], y: Int) -> List<Color> fails Refusal {
-  claim if succeeds { serves(result, row) }
+  claim if succeeds { serves(result, row) and is_unavoidable(result, row) }
+  claim every palette: Palette {
+    if serves_directly(palette, row) { succeeds }
+  }
 
   // A color that's one free pixel after other lettering can use an entry that's a channel off.
   var needed = Set<Color>(), needed_nearly = Set<Color>()
   var previous = black, previous_x = -1
   for x, pixel in row {
     invariant -1 <= previous_x < x and fixed_color(row, previous_x) == previous
+    invariant every ink in needed { is_called_for(row, ink) }
+    invariant every ink in needed_nearly { is_called_for(row, ink) }
     invariant every i in previous_x + 1..x { not is_marked(row, i) }
     invariant every i in 0..x {
       if is_marked(row, i) {
@@ -94,6 +109,7 @@ fn colors_needed(row: [Pixel], y: Int) -> List<Color> fails Refusal {
 
   spec exactly = needed
   for wanted in needed_nearly {
+    invariant every ink in needed { is_called_for(row, ink) }
     invariant every stored in exactly { needed.has(stored) }
     invariant every ink in needed_nearly {
       _rest.has(ink) or any stored in needed { differing_channels(stored, ink) <= 1 }
@@ -102,6 +118,7 @@ fn colors_needed(row: [Pixel], y: Int) -> List<Color> fails Refusal {
     if not needed.any(stored => channels_apart(stored, wanted) <= 1) { needed.add(wanted) }
   }
 
+  proof called_for_colors_fit(needed.keys(), row)
   if needed.size > palette_size { fail :too_many_colors(y, needed.size) }
   proof entries_serve(needed.keys(), row)
   needed.keys()
@@ -124,10 +141,15 @@ fn schedule(needs: [List<Color>], capacity: Int, change_limit: ChangeLimit) -> L
     every y, colors in needs { has_all(result[y], colors) }
   }
 
+  claim every palettes: List<Palette> {
+    if capacity == palette_size and is_schedule(palettes, needs, change_limit) { succeeds }
+  }
+
   var reserved = List<List<Color>>(), holds = List<Hold>()
   own_holds = holds_for(needs)
   for y, own in reverse own_holds {
     invariant reserved.size == needs.size - y and are_holds_at(needs, y, holds)
+    invariant is_unbeaten(needs, change_limit, y, holds)
     invariant reserved.size == 0 or reserved[reserved.size - 1] == colors_of(holds)
     invariant every i, colors in reserved {
       colors.size <= capacity and has_all(colors, needs[needs.size - 1 - i])
@@ -138,6 +160,7 @@ fn schedule(needs: [List<Color>], capacity: Int, change_limit: ChangeLimit) -> L
     }
 
     hold_above(edit holds, own, y, change_limit, proof_only(needs))
+    proof unbeaten_holds_fit(needs, change_limit, y, holds)
     if holds.size > capacity { fail :too_few_changes(y) }
     reserved.push(holds.map(hold => hold.color))
   }
@@ -189,7 +212,9 @@ fn hold_above(
   proved require 0 <= y < needs.size, are_holds_at(needs, y + 1, holds)
   proved require colors_of(own) == needs[y], are_holds_at(needs, y, own)
   claim are_holds_at(needs, y, holds) and has_all(colors_of(holds), needs[y])
+  proved require is_unbeaten(needs, change_limit, y + 1, holds)
   claim count_lacking(colors_of(holds), colors_of(old holds)) <= change_limit
+  claim is_unbeaten(needs, change_limit, y, holds)
 
   holds.retain(hold => hold.last_needed != y)
   holds.sort_by(hold => hold.last_needed)
@@ -198,6 +223,7 @@ fn hold_above(
   holds.remove_range(0, min(holds.size, change_limit))
   holds.extend(own)
   proof only_loads_are_new(old holds, waiting, holds, y, change_limit)
+  proof oldest_loads_are_unbeaten(needs, change_limit, y, old holds, waiting, own, holds)
 }
 
 // The rest of this file says what exact lettering is, and what it takes, for the claims.
@@ -239,4 +265,37 @@ pub spec fn count_lacking(stored: [Color], colors: [Color]) -> Int {
 pub spec fn keeps_limits(reserved: [List<Color>], capacity: Int, change_limit: Int) -> Bool {
   (every colors in reserved { colors.size <= capacity })
     and every y in 1..reserved.size { count_lacking(reserved[y - 1], reserved[y]) <= change_limit }
+}
+
+// Whether pixel x is the case in NOTES.md: one free pixel after other lettering or the row's start,
+// and different from that in all three channels.
+spec fn needs_near_entry(row: [Pixel], x: Int) -> Bool {
+  is_marked(row, x)
+    and not is_marked(row, x - 1)
+    and fixed_color(row, x - 2) is some(previous)
+    and differing_channels(previous, nearest(row[x].rgb)) == 3
+}
+
+// The color that pixel x has to have, where black stands at -1.
+spec fn fixed_color(row: [Pixel], x: Int) -> Color? {
+  if x == -1 { black } else if is_marked(row, x) { nearest(row[x].rgb) } else { none }
+}
+
+// Whether each such pixel has an entry of its own color.
+pub spec fn has_own_entries(palette: Palette, row: [Pixel]) -> Bool {
+  every x, pixel in row {
+    if needs_near_entry(row, x) { palette.has(nearest(pixel.rgb)) }
+  }
+}
+
+pub spec fn serves_directly(palette: Palette, row: [Pixel]) -> Bool {
+  serves(palette, row) and has_own_entries(palette, row)
+}
+
+pub spec fn would_do(palettes: [Palette], art: Artwork, change_limit: Int) -> Bool {
+  palettes.size == art.rows.size
+    and (every y, row in art.rows { serves_directly(palettes[y], row) })
+    and every y in 1..palettes.size {
+      changed_entries(palettes[y - 1], palettes[y]) <= change_limit
+    }
 }

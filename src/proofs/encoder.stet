@@ -21,3 +21,27 @@ proof fn preview_has_the_lettering(frame: Frame, preview: Picture, target: Artwo
     display.shown_colors_are_known(row, frame.rows[y].codes, palette_after(frame, y + 1))
   }
 }
+
+spec fn palettes_of(frame: Frame) -> List<Palette> {
+  claim result.size == frame.rows.size
+  claim every y, palette in result { palette == palette_after(frame, y + 1) }
+
+  range_list(0, frame.rows.size).map(y => palette_after(frame, y + 1))
+}
+
+proof fn its_palettes_would_do(frame: Frame, art: Artwork) {
+  require shows_lettering(frame, art), has_own_entries(frame, art)
+
+  palettes = palettes_of(frame)
+  claim lettering.would_do(palettes, art, frame.change_limit)
+
+  prove every y, row in art.rows { serves(palettes[y], row) } by {
+    lettering.exact_lettering_is_served(row, frame.rows[y].codes, palettes[y])
+  }
+
+  prove every y in 1..palettes.size {
+    changed_entries(palettes[y - 1], palettes[y]) <= frame.change_limit
+  } by {
+    display.changes_are_limited(frame, y)
+  }
+}

@@ -28,22 +28,10 @@ pub proof fn more_colors_still_serve(colors: [Color], stored: [Color], row: [Pix
   claim serves(stored, row)
 }
 
-// The color that pixel x has to have, where black stands at -1.
-spec fn fixed_color(row: [Pixel], x: Int) -> Color? {
-  if x == -1 { black } else if is_marked(row, x) { nearest(row[x].rgb) } else { none }
-}
-
 spec fn needs_own_entry(row: [Pixel], x: Int) -> Bool {
   is_marked(row, x)
     and fixed_color(row, x - 1) is some(previous)
     and differing_channels(previous, nearest(row[x].rgb)) > 1
-}
-
-spec fn needs_near_entry(row: [Pixel], x: Int) -> Bool {
-  is_marked(row, x)
-    and not is_marked(row, x - 1)
-    and fixed_color(row, x - 2) is some(previous)
-    and differing_channels(previous, nearest(row[x].rgb)) == 3
 }
 
 proof fn entries_serve(stored: [Color], row: [Pixel]) {

@@ -1,0 +1,182 @@
+// Shows that `reserve` only refuses what no palettes could serve directly.
+part of lettering
+
+spec fn is_called_for(row: [Pixel], ink: Color) -> Bool {
+  any x in 0..row.size {
+    nearest(row[x].rgb) == ink and (needs_own_entry(row, x) or needs_near_entry(row, x))
+  }
+}
+
+spec fn is_unavoidable(colors: [Color], row: [Pixel]) -> Bool {
+  colors.all_distinct(color => color) and every palette: Palette {
+    if serves_directly(palette, row) { has_all(palette, colors) }
+  }
+}
+
+proof fn called_for_colors_fit(colors: [Color], row: [Pixel]) {
+  require colors.all_distinct(color => color), every ink in colors { is_called_for(row, ink) }
+
+  claim is_unavoidable(colors, row)
+  claim every palette: Palette {
+    if serves_directly(palette, row) { colors.size <= palette_size }
+  }
+
+  prove every palette: Palette {
+    if serves_directly(palette, row) { has_all(palette, colors) and colors.size <= palette_size }
+  } by {
+    prove every x in 0..row.size {
+      if needs_own_entry(row, x) { palette.has(nearest(row[x].rgb)) }
+    } by {
+      prove fixed_color(row, x - 1) is some(previous) and is_in_reach(row, x, previous, palette)
+    }
+
+    prove has_all(palette, colors)
+    pigeonhole(colors, color => color, palette[..])
+  }
+}
+
+spec fn is_schedule(palettes: [Palette], needs: [List<Color>], change_limit: Int) -> Bool {
+  palettes.size == needs.size
+    and (every y, colors in needs {
+      colors.all_distinct(color => color) and has_all(palettes[y], colors)
+    })
+    and every y in 1..palettes.size {
+      changed_entries(palettes[y - 1], palettes[y]) <= change_limit
+    }
+}
+
+// How many holds, or how many entries at row y, have a color that no row from `since` needed.
+spec fn idle_holds(holds: [Hold], since: Int) -> Int {
+  holds.count(hold => hold.last_needed < since)
+}
+
+spec fn idle_entries(needs: [List<Color>], y: Int, stored: [Color], since: Int) -> Int {
+  stored.count(color => last_need(needs, y, color) < since)
+}
+
+// However far up you look, no schedule has fewer colors waiting at row y than the holds have.
+spec fn is_unbeaten(needs: [List<Color>], change_limit: Int, y: Int, holds: [Hold]) -> Bool {
+  if y < 0 or y >= needs.size { return holds.is_empty() }
+  every palettes: List<Palette> {
+    if is_schedule(palettes, needs, change_limit) {
+      every since in 0..y + 1 {
+        idle_holds(holds, since) <= idle_entries(needs, y, palettes[y], since)
+      }
+    }
+  }
+}
+
+proof fn unbeaten_holds_fit(needs: [List<Color>], change_limit: Int, y: Int, holds: [Hold]) {
+  require 0 <= y < needs.size,
+    are_holds_at(needs, y, holds),
+    is_unbeaten(needs, change_limit, y, holds)
+
+  claim every palettes: List<Palette> {
+    if is_schedule(palettes, needs, change_limit) { holds.size <= palette_size }
+  } by {
+    prove idle_holds(holds, y) == holds.size
+    prove if is_schedule(palettes, needs, change_limit) {
+      idle_entries(needs, y, palettes[y], y) <= 16
+    }
+  }
+}
+
+spec fn is_oldest_first(holds: [Hold]) -> Bool {
+  every j in 0..holds.size {
+    every i in 0..j { holds[i].last_needed <= holds[j].last_needed }
+  }
+}
+
+proof fn oldest_loads_are_unbeaten(
+  needs: [List<Color>],
+  limit: ChangeLimit,
+  y: Int,
+  below: [Hold],
+  waiting: [Hold],
+  own: [Hold],
+  holds: [Hold],
+) {
+  loads = min(waiting.size, limit)
+
+  require 0 <= y < needs.size, is_unbeaten(needs, limit, y + 1, below)
+  require colors_of(own) == needs[y], are_holds_at(needs, y, own)
+  require is_permutation(waiting, below.filter(hold => hold.last_needed != y)),
+    is_oldest_first(waiting)
+  require holds == waiting[loads..] + own
+
+  claim is_unbeaten(needs, limit, y, holds)
+
+  prove every palettes: List<Palette> {
+    if is_schedule(palettes, needs, limit) {
+      every since in 0..y + 1 {
+        idle_holds(holds, since) <= idle_entries(needs, y, palettes[y], since)
+      }
+    }
+  } by {
+    prove every since in 0..y + 1 {
+      idle_holds(holds, since) <= idle_entries(needs, y, palettes[y], since)
+    } by {
+      prove idle_holds(holds, since) == idle_holds(waiting[loads..], since) + idle_holds(own, since)
+      prove idle_holds(waiting, since) == idle_holds(below, since)
+      loads_take_the_idlest(waiting, limit, since)
+      own_holds_take_entries(needs, y, own, palettes[y], since)
+      if y + 1 < needs.size {
+        prove idle_holds(below, since) <= idle_entries(needs, y + 1, palettes[y + 1], since)
+        only_changes_free_entries(needs, y + 1, palettes[y], palettes[y + 1], since)
+      }
+    }
+  }
+}
+
+proof fn loads_take_the_idlest(waiting: [Hold], limit: ChangeLimit, since: Int) {
+  loads = min(waiting.size, limit)
+
+  require is_oldest_first(waiting)
+
+  claim idle_holds(waiting[loads..], since) <= max(idle_holds(waiting, since) - limit, 0)
+
+  prove waiting == waiting[..loads] + waiting[loads..]
+  if loads < waiting.size and waiting[loads].last_needed < since {
+    prove idle_holds(waiting[..loads], since) == loads
+  } else {
+    prove idle_holds(waiting[loads..], since) == 0
+  }
+}
+
+proof fn own_holds_take_entries(
+  needs: [List<Color>],
+  y: Int,
+  own: [Hold],
+  stored: [Color],
+  since: Int,
+) {
+  require 0 <= y < needs.size, since <= y, colors_of(own) == needs[y], are_holds_at(needs, y, own)
+  require needs[y].all_distinct(color => color), has_all(stored, needs[y])
+
+  claim idle_holds(own, since) + idle_entries(needs, y + 1, stored, since)
+    <= idle_entries(needs, y, stored, since)
+
+  wanted = needs[y].filter(color => last_need(needs, y, color) < since)
+  taken = stored.filter(color => needs[y].has(color) and last_need(needs, y, color) < since)
+  prove wanted.size == idle_holds(own, since)
+  pigeonhole(wanted, color => color, taken)
+  prove taken.size + idle_entries(needs, y + 1, stored, since)
+    == idle_entries(needs, y, stored, since)
+}
+
+proof fn only_changes_free_entries(
+  needs: [List<Color>],
+  y: Int,
+  above: Palette,
+  palette: Palette,
+  since: Int,
+) {
+  claim idle_entries(needs, y, palette, since)
+    <= idle_entries(needs, y, above, since) + changed_entries(above, palette)
+
+  prove every n in 0..17 {
+    idle_entries(needs, y, palette[..n], since)
+      <= idle_entries(needs, y, above[..n], since)
+        + range_list(0, n).count(entry => above[entry] != palette[entry])
+  }
+}
