@@ -34,6 +34,8 @@ fn Encoding.of(fitted: Frame) -> Encoding {
 }
 
 pub fn encode(art: Artwork, change_limit: ChangeLimit, dithers: Bool = false) -> Encoding {
+  claim terminates
+
   // The header has the limit that was asked for, and no row changes more palette entries than that.
   claim if succeeds { result.frame.change_limit == change_limit }
   claim if succeeds {

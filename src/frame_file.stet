@@ -104,6 +104,7 @@ fn pack_row(edit bytes: List<u8>, row: Row) {
 }
 
 pub fn unpack(bytes: [u8]) -> Frame fails Damage {
+  claim terminates
   claim succeeds == is_well_formed(bytes)
   claim if succeeds { holds_frame(bytes, result) }
 

@@ -45,6 +45,7 @@ pub fn Picture.to_ppm(self) -> List<u8> {
 }
 
 pub fn parse(bytes: [u8]) -> Picture fails Damage {
+  claim terminates
   claim succeeds == is_well_formed(bytes)
   claim if succeeds { holds_picture(bytes, result) }
 
