@@ -48,6 +48,11 @@ pub fn encode(art: Artwork, change_limit: ChangeLimit, dithers: Bool = false) ->
   // Every pixel of lettering has exactly the color that was supplied.
   claim if succeeds { has_exact_lettering(result.preview, art) }
 
+  // Given a row's palette, no codes with exact lettering have less error.
+  claim if succeeds {
+    has_least_error(result.frame, if dithers { dither.apply(art) } else { art })
+  }
+
   // Lettering that some frame shows isn't refused, unless that frame relies on the case in
   // NOTES.md.
   claim every frame: Frame {
@@ -91,6 +96,7 @@ fn fit(art: Artwork, reserved: [List<Color>], change_limit: ChangeLimit) -> Fram
   proved require lettering.keeps_limits(reserved, palette_size, change_limit)
   proved require every y, row in art.rows { serves(reserved[y], row) }
   claim result.change_limit == change_limit and shows_lettering(result, art)
+  claim has_least_error(result, art)
 
   palettes = planner.plan(art, reserved, change_limit)
   rows = parallel.filled_by(art.rows.size, y => Row {
@@ -136,6 +142,12 @@ fn writes_between(above: Palette, palette: Palette, count: ChangeLimit) -> List<
 spec fn shows_lettering(frame: Frame, art: Artwork) -> Bool {
   frame.width == art.width and frame.rows.size == art.rows.size and every y, row in art.rows {
     is_exact(row, frame.rows[y].codes, palette_after(frame, y + 1))
+  }
+}
+
+spec fn has_least_error(frame: Frame, art: Artwork) -> Bool {
+  frame.rows.size == art.rows.size and every y, row in art.rows {
+    search.has_least_error(row, frame.rows[y].codes, palette_after(frame, y + 1))
   }
 }
 

@@ -101,12 +101,7 @@ inline fn pixel_costs(pixel: Pixel) -> [Line; 3] {
 pub fn best_codes(pixels: [Pixel], palette: Palette) -> List<Code> {
   claim result.size == pixels.size
   claim if serves(palette, pixels) { is_exact(pixels, result, palette) }
-  claim every other: List<Code> {
-    if is_exact(pixels, other, palette) {
-      is_exact(pixels, result, palette)
-        and row_error(pixels, result, palette) <= row_error(pixels, other, palette)
-    }
-  }
+  claim has_least_error(pixels, result, palette)
 
   spec model = Model { pixels, palette }
   var (trails, move) = sweep(pixels, palette)
@@ -126,15 +121,7 @@ pub fn best_codes(pixels: [Pixel], palette: Palette) -> List<Code> {
   }
 
   proof best_codes_are_exact(model, codes, pixels.size)
-  prove every other: List<Code> {
-    if is_exact(pixels, other, palette) {
-      is_exact(pixels, codes, palette)
-        and row_error(pixels, codes, palette) <= row_error(pixels, other, palette)
-    }
-  } by {
-    no_codes_are_better(model, codes, other)
-  }
-
+  proof best_codes_have_least_error(model, codes)
   codes
 }
 
@@ -372,4 +359,13 @@ spec fn pixel_error(wanted: Rgb, shown: Color) -> Int {
 
 spec fn row_error(pixels: [Pixel], codes: [Code], palette: Palette) -> Int {
   range_list(0, pixels.size).sum(x => pixel_error(pixels[x].rgb, color_at(codes, palette, x)))
+}
+
+// Whether all codes that show the lettering exactly have at least as much error as these.
+pub spec fn has_least_error(pixels: [Pixel], codes: [Code], palette: Palette) -> Bool {
+  every other: List<Code> {
+    if is_exact(pixels, other, palette) {
+      row_error(pixels, codes, palette) <= row_error(pixels, other, palette)
+    }
+  }
 }

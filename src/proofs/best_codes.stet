@@ -185,7 +185,6 @@ proof fn no_codes_are_better(model: Model, best: [Code], other: [Code]) {
 
   require model.are_best(best), best.size == pixels.size, is_exact(pixels, other, palette)
 
-  claim is_exact(pixels, best, palette)
   claim row_error(pixels, best, palette) <= row_error(pixels, other, palette)
 
   end = pixels.size
@@ -194,4 +193,20 @@ proof fn no_codes_are_better(model: Model, best: [Code], other: [Code]) {
   best_codes_stay_ahead(model, best, other, end)
   unfold model.least_with(end, model.best_color(end, color_at(best, palette, end - 1)))
   unfold model.least_with(end, model.best_color(end, color_at(other, palette, end - 1)))
+}
+
+proof fn best_codes_have_least_error(model: Model, best: [Code]) {
+  (pixels, palette) = (model.pixels, model.palette)
+
+  require model.are_best(best), best.size == pixels.size
+
+  claim has_least_error(pixels, best, palette)
+
+  prove every other: List<Code> {
+    if is_exact(pixels, other, palette) {
+      row_error(pixels, best, palette) <= row_error(pixels, other, palette)
+    }
+  } by {
+    no_codes_are_better(model, best, other)
+  }
 }
