@@ -68,6 +68,25 @@ def write_noise(width, height):
     Path("noise.pgm").write_bytes(b"P5\n%d %d\n255\n" % (width, height) + mask)
 
 
+def write_drawn(width, height, change_limit):
+    """Four fifths of what random display bytes show is lettering, and the rest is noise. The marks
+    come in pairs, so no lettering is just one free pixel after other lettering."""
+    rng = random.Random(width)
+    data = struct.pack(">4sHHB16H", b"HAC6", width, height, change_limit,
+                       *(rng.randrange(4096) for _ in range(16)))
+    data += rng.randbytes(height * (2 * change_limit + (width + 3) // 4 * 3))
+    header = b"P6\n%d %d\n255\n" % (width, height)
+    art, mask = play(data, change_limit)[len(header):], bytearray()
+    for _ in range(height):
+        pairs = [rng.random() < 0.8 for _ in range(width // 2 + 1)]
+        mask.extend(pairs[x // 2] for x in range(width))
+    for i, mark in enumerate(mask):
+        if not mark:
+            art[3 * i:3 * i + 3] = rng.randbytes(3)
+    Path("drawn.ppm").write_bytes(header + art)
+    Path("drawn.pgm").write_bytes(b"P5\n%d %d\n255\n" % (width, height) + mask)
+
+
 demo = Path(__file__).resolve().parent.parent / "demo" / "draw_title.py"
 subprocess.run([sys.executable, demo, "."], check=True)
 fixed, planned = check("title", 0), check("title", 3)
@@ -78,3 +97,13 @@ check("title", 1, "--dither")
 for width, height, change_limit in [(65535, 4, 16), (3, 65535, 1), (1280, 720, 3)]:
     write_noise(width, height)
     check("noise", change_limit)
+
+# Dense lettering in thousands of colors, which takes up every entry and every change.
+for width, height, change_limit in [(65535, 4, 16), (640, 480, 1)]:
+    write_drawn(width, height, change_limit)
+    check("drawn", change_limit, "--dither")
+
+# The rows are shared out among the cores, and that mustn't change the bytes.
+first = Path("out.hac").read_bytes()
+check("drawn", 1, "--dither")
+assert Path("out.hac").read_bytes() == first

@@ -27,5 +27,22 @@ cmp red.ppm decoded.ppm
 expect_exit 2 "$PROGRAM" decode missing --preview decoded.ppm
 expect_text err 'no such file or folder'
 
+# The claims take the system's word on whether two names are one file, so try it on real links.
+ln -s red.ppm soft
+ln red.ppm hard
+ln -s . here
+for name in soft hard here/red.ppm; do
+  expect_exit 2 "$PROGRAM" encode red.ppm --out "$name" --preview preview.ppm
+  expect_text err "$name would overwrite red.ppm"
+  expect_exit 2 "$PROGRAM" encode decoded.ppm --lettering "$name" --out out.hac --preview red.ppm
+  expect_text err "red.ppm would overwrite $name"
+done
+cmp red.ppm decoded.ppm
+
+# This link leads nowhere until the preview is made.
+ln -s new.ppm dangling
+expect_exit 2 "$PROGRAM" encode red.ppm --out dangling --preview new.ppm
+expect_text err 'new.ppm would overwrite dangling'
+
 expect_exit 0 "$PROGRAM" --help
 expect_text out usage
