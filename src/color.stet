@@ -48,5 +48,3 @@ pub fn channel_error(channel: Channel, level: Level, sample: u8) -> Int {
   difference = Int(level) * level_step - sample
   weights[channel] * difference * difference
 }
-
-pub proof fn levels_round_to_themselves(color: Color) { claim nearest(to_rgb(color)) == color }

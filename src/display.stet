@@ -111,12 +111,6 @@ pub spec fn color_at(codes: [Code], palette: Palette, x: Int) -> Color {
   color_after(color_at(codes, palette, x - 1), code, palette)
 }
 
-pub proof fn later_codes_change_nothing(codes: [Code], longer: [Code], palette: Palette, x: Int) {
-  require codes.is_prefix_of(longer), x < codes.size
-
-  claim color_at(longer, palette, x) == color_at(codes, palette, x)
-}
-
 pub spec fn differing_channels(a: Color, b: Color) -> Int {
   Int(a[0] != b[0]) + Int(a[1] != b[1]) + Int(a[2] != b[2])
 }
@@ -158,16 +152,4 @@ proof fn a_write_changes_one_entry(palette: Palette, writes: [Write]) {
   if writes.size > 0 {
     a_write_changes_one_entry(palette, writes[..writes.size - 1])
   }
-}
-
-pub proof fn each_color_follows(codes: [Code], palette: Palette, x: Int) {
-  claim if 0 <= x < codes.size {
-    can_follow(color_at(codes, palette, x - 1), color_at(codes, palette, x), palette)
-  }
-}
-
-pub proof fn shown_colors_are_known(colors: [Color], codes: [Code], palette: Palette) {
-  require is_row_shown(colors, codes, palette)
-
-  claim every x in 0..codes.size { colors[x] == color_at(codes, palette, x) }
 }

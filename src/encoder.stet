@@ -75,10 +75,6 @@ pub fn encode(art: Artwork, change_limit: ChangeLimit, dithers: Bool = false) ->
 
   reserved = lettering.reserve(art, change_limit)
   target = if dithers { dither.apply(art) } else { art }
-  prove every y, row in target.rows { serves(reserved[y], row) } by {
-    same_lettering_is_served(reserved[y], row, art.rows[y])
-  }
-
   encoding = Encoding.of(fit(target, reserved, change_limit))
   proof preview_has_the_lettering(encoding.frame, encoding.preview, target, art)
   prove every y in 0..encoding.frame.rows.size {
@@ -130,11 +126,7 @@ fn writes_between(above: Palette, palette: Palette, count: ChangeLimit) -> List<
     }
   }
 
-  while writes.size < count {
-    invariant writes.size <= count and written(above, writes) == palette
-
-    writes.push(Write { entry: 0, color: palette[0] })
-  }
+  while writes.size < count { writes.push(Write { entry: 0, color: palette[0] }) }
 
   writes
 }

@@ -41,11 +41,7 @@ pub fn pack(frame: Frame) -> List<u8> {
         and holds_row(bytes, 41 + above * stride, frame.rows[above])
     }
 
-    spec before = bytes
     pack_row(edit bytes, row)
-    prove every above in 0..y { holds_row(bytes, 41 + above * stride, frame.rows[above]) } by {
-      a_row_stays(before, bytes, 41 + above * stride, frame.rows[above])
-    }
   }
 
   bytes
@@ -63,15 +59,7 @@ fn pack_header(frame: Frame) -> List<u8> {
   bytes.put_be16(frame.width)
   bytes.put_be16(u16(frame.rows.size))
   bytes.push(frame.change_limit)
-  spec start = bytes
-  for done, color in frame.palette {
-    invariant bytes.size == 9 + 2 * done and start.is_prefix_of(bytes)
-    invariant every entry in 0..done {
-      bytes[9 + 2 * entry] < 16 and holds_color(bytes, 9 + 2 * entry, frame.palette[entry])
-    }
-
-    bytes.extend(pack_write(Write { entry: 0, color }))
-  }
+  for color in frame.palette { bytes.extend(pack_write(Write { entry: 0, color })) }
 
   bytes
 }

@@ -52,13 +52,8 @@ pub fn reserve(art: Artwork, change_limit: ChangeLimit) -> List<List<Color>> fai
   var needs = List<List<Color>>()
   for y, row in art.rows {
     invariant needs.size == y and every above in 0..y { serves(needs[above], art.rows[above]) }
-    invariant every above in 0..y { is_unavoidable(needs[above], art.rows[above]) }
 
     needs.push(colors_needed(row, y))
-  }
-
-  prove every palettes: List<Palette> {
-    if would_do(palettes, art, change_limit) { is_schedule(palettes, needs, change_limit) }
   }
 
   reserved = schedule(needs, palette_size, change_limit)
@@ -109,7 +104,6 @@ fn colors_needed(row: [Pixel], y: Int) -> List<Color> fails Refusal {
 
   spec exactly = needed
   for wanted in needed_nearly {
-    invariant every ink in needed { is_called_for(row, ink) }
     invariant every stored in exactly { needed.has(stored) }
     invariant every ink in needed_nearly {
       _rest.has(ink) or any stored in needed { differing_channels(stored, ink) <= 1 }
@@ -149,15 +143,13 @@ fn schedule(needs: [List<Color>], capacity: Int, change_limit: ChangeLimit) -> L
   own_holds = holds_for(needs)
   for y, own in reverse own_holds {
     invariant reserved.size == needs.size - y and are_holds_at(needs, y, holds)
-    invariant is_unbeaten(needs, change_limit, y, holds)
     invariant reserved.size == 0 or reserved[reserved.size - 1] == colors_of(holds)
     invariant every i, colors in reserved {
       colors.size <= capacity and has_all(colors, needs[needs.size - 1 - i])
     }
 
-    invariant every i in 1..reserved.size {
-      count_lacking(reserved[i], reserved[i - 1]) <= change_limit
-    }
+    // So if these holds don't fit, no schedule's would.
+    invariant is_unbeaten(needs, change_limit, y, holds)
 
     hold_above(edit holds, own, y, change_limit, proof_only(needs))
     proof unbeaten_holds_fit(needs, change_limit, y, holds)
@@ -177,10 +169,6 @@ fn holds_for(needs: [List<Color>]) -> List<List<Hold>> {
   var last_rows = Map<Color, Int>(), own_holds = List<List<Hold>>()
   for y, colors in needs {
     invariant own_holds.size == y
-    invariant every i, own in own_holds {
-      colors_of(own) == needs[i] and are_holds_at(needs, i, own)
-    }
-
     invariant every color: Color { (last_rows.get(color) else -1) == last_need(needs, y, color) }
 
     own_holds.push(colors.map(needed => Hold {
@@ -211,8 +199,8 @@ fn hold_above(
 ) {
   proved require 0 <= y < needs.size, are_holds_at(needs, y + 1, holds)
   proved require colors_of(own) == needs[y], are_holds_at(needs, y, own)
-  claim are_holds_at(needs, y, holds) and has_all(colors_of(holds), needs[y])
   proved require is_unbeaten(needs, change_limit, y + 1, holds)
+  claim are_holds_at(needs, y, holds) and has_all(colors_of(holds), needs[y])
   claim count_lacking(colors_of(holds), colors_of(old holds)) <= change_limit
   claim is_unbeaten(needs, change_limit, y, holds)
 

@@ -41,9 +41,6 @@ pub fn plan(art: Artwork, reserved: [List<Color>], change_limit: ChangeLimit) ->
   for y in 0..edges.size {
     invariant palettes.size == y and (y == 0 or palettes[y - 1] == palette)
     invariant every i in 0..y { has_all(palettes[i], reserved[i]) }
-    invariant every i in 1..y {
-      changed_entries(palettes[i - 1], palettes[i]) <= change_limit
-    }
 
     proof if y > 0 {
       more_colors_lack_fewer(reserved[y - 1], palette, reserved[y])
@@ -150,10 +147,6 @@ fn unreserved_entries(palette: Palette, reserved: [Color]) -> List<Entry> {
 
   var entries = List<Entry>()
   for entry, stored in palette {
-    invariant every e: Entry {
-      entries.has(e) == (e < entry and is_unreserved(palette, reserved, e))
-    }
-
     if not reserved.has(stored) or palette[..entry].has(stored) { entries.push(Entry(entry)) }
   }
 

@@ -6,8 +6,8 @@
 // 16 x 16 costs therefore stand for all the colors.
 //
 // A pixel's costs are relative to that of picking its best palette entry, which keeps them small
-// however wide the row is. The wrapping operators only spare the vector code its guards. Each sum
-// is claimed to equal the exact one, so none of them wraps.
+// however wide the row is. The wrapping operators only spare the vector code its guards. Each cost
+// that they give is proved to equal the exact one, in proofs/least_costs.stet's model.
 must not panic
 
 part proofs/least_costs, proofs/planes, proofs/best_codes
@@ -110,11 +110,12 @@ pub fn best_codes(pixels: [Pixel], palette: Palette) -> List<Code> {
     invariant codes.size == x
       and held == color_at(codes, palette, x - 1)
       and model.is_best_move(x, held, move)
+
+    // Each code so far leaves the rest of the row at its least cost.
     invariant model.are_best(codes)
 
     (code, next_move) =
       follow(trails[pixels.size - 1 - x], move, held, pixel, proof_only(model), proof_only(x))
-    proof one_more_best_code(model, codes, code)
     codes.push(code)
     held = next_color(held, code, palette)
     move = next_move
@@ -133,10 +134,8 @@ simd fn sweep(pixels: [Pixel], palette: Palette) -> (List<Trail>, Move) {
 
   var planes = [[[i32(0); level_count]; level_count]; 3], trails = List<Trail>()
   trails.reserve(pixels.size)
-  proof nothing_costs_past_the_end(model, planes)
   for x, pixel in reverse pixels {
     invariant trails.size == pixels.size - x and model.are_planes(x, planes)
-    invariant every i, trail in trails { model.is_trail(pixels.size - 1 - i, trail) }
 
     spec next_planes = planes
     proof planes_are_small(model, x + 1, planes)
@@ -182,7 +181,6 @@ inline fn best_entry(planes: [Plane; 3], costs: [Line; 3], palette: Palette) -> 
 
   var best = i32.max_value()
   for entry, [red, green, blue] in palette {
-    invariant every e in 0..entry { cost_of(best) <= entry_cost(planes, costs, palette[e]) }
     invariant if entry == 0 {
       best == i32.max_value()
     } else {
@@ -216,8 +214,6 @@ inline fn best_in_rows(plane: Plane, extra: Line) -> [Choice; level_count] {
 
   var best = [i32(0); level_count]
   for u in 0..level_count {
-    invariant every done in 0..u { is_best_in_row(best[done], plane, extra, done, 16) }
-
     var least = i32.max_value()
     for v in 0..level_count {
       invariant is_best_in_row(least, plane, extra, u, v)
@@ -240,11 +236,7 @@ inline fn best_in_columns(plane: Plane, extra: Line) -> [Choice; level_count] {
   for u in 0..level_count {
     invariant every v in 0..16 { is_best_in_column(best[v], plane, extra, v, u) }
 
-    for v in 0..level_count {
-      invariant every i in 0..16 { is_best_in_column(best[i], plane, extra, i, u + Int(i < v)) }
-
-      best[v] = min(best[v], choice(plane[u][v] +% extra[u], u))
-    }
+    for v in 0..level_count { best[v] = min(best[v], choice(plane[u][v] +% extra[u], u)) }
   }
 
   best
@@ -269,12 +261,6 @@ inline fn step_back(
   for v in 0..level_count { by_column[v] = min(cost_of(trail.then_after[channel][v]), 0) }
   column_costs = costs[before(channel)]
   for u in 0..level_count {
-    invariant every i in 0..16 {
-      every j in 0..16 {
-        plane[i][j] == model.plane(x + Int(i >= u), channel, Level(i), Level(j))
-      }
-    }
-
     by_row = cost_of(trail.then_before[channel][u])
     row_cost = costs[after(channel)][u] -% cost_of(trail.pick)
     for v in 0..level_count {

@@ -12,26 +12,6 @@ spec fn Model.are_best(self, codes: [Code]) -> Bool {
   }
 }
 
-proof fn one_more_best_code(model: Model, codes: [Code], code: Code) {
-  x = codes.size
-  held = color_at(codes, model.palette, x - 1)
-  shown = color_after(held, code, model.palette)
-
-  require model.are_best(codes), model.least_with(x, shown) == model.least_after(x, held)
-
-  claim model.are_best(codes + [code]) and color_at(codes + [code], model.palette, x) == shown
-
-  prove every i in -1..x {
-    color_at(codes + [code], model.palette, i) == color_at(codes, model.palette, i)
-  } by {
-    display.later_codes_change_nothing(codes, codes + [code], model.palette, i)
-  }
-}
-
-proof fn free_pixels_are_cheap(model: Model, x: Int) {
-  claim is_marked(model.pixels, x) or every shown: Color { model.cost(x, shown) <= worst_error }
-}
-
 // Where the next lettering is in reach, it can be had for the cost of two free pixels.
 proof fn lettering_is_cheap_to_reach(model: Model, x: Int, held: Color, at: Int) {
   require x <= at <= x + 2, is_marked(model.pixels, at)
@@ -41,13 +21,9 @@ proof fn lettering_is_cheap_to_reach(model: Model, x: Int, held: Color, at: Int)
   ink = nearest(model.pixels[at].rgb)
   claim model.least_after(x, held) <= model.least_with(at, ink) + (at - x) * worst_error
 
-  free_pixels_are_cheap(model, x)
-  free_pixels_are_cheap(model, x + 1)
-  if at == x { no_color_is_better(model, x, held, ink) }
   if at == x + 1 {
     between = color_between(held, ink, model.palette)
     no_color_is_better(model, x, held, between)
-    one_pixel_on(model, x, between)
     no_color_is_better(model, x + 1, between, ink)
   }
 
@@ -68,25 +44,15 @@ proof fn wrong_lettering_is_dear(model: Model, x: Int, shown: Color) {
   claim shown == ink
     or model.least_with(x, shown) >= model.least_with(x, ink) + inexact_cost - 2 * worst_error
 
-  one_pixel_on(model, x, shown)
-  one_pixel_on(model, x, ink)
-  prove model.cost(x, ink) == 0 and (shown == ink or model.cost(x, shown) >= inexact_cost) by {
-    unfold level_cost(model.pixels[x], 0, shown[0])
-    unfold level_cost(model.pixels[x], 1, shown[1])
-    unfold level_cost(model.pixels[x], 2, shown[2])
-  }
+  prove model.cost(x, ink) == 0 and (shown == ink or model.cost(x, shown) >= inexact_cost)
 
   first = model.best_color(x + 1, shown)
   if is_marked(model.pixels, x + 1) {
     lettering_is_cheap_to_reach(model, x + 1, ink, x + 1)
     wrong_lettering_is_dear(model, x + 1, first)
   } else if is_marked(model.pixels, x + 2) {
-    lettering_is_cheap_to_reach(model, x + 1, ink, x + 2)
-    one_pixel_on(model, x + 1, first)
     wrong_lettering_is_dear(model, x + 2, model.best_color(x + 2, first))
   } else {
-    free_pixels_are_cheap(model, x + 1)
-    free_pixels_are_cheap(model, x + 2)
     three_codes_catch_up(model, x + 1, ink, shown, worst_error)
   }
 }
@@ -99,16 +65,12 @@ proof fn best_color_keeps_lettering(model: Model, x: Int, held: Color, shown: Co
   claim is_in_reach(model.pixels, x + 1, shown, model.palette)
 
   second = model.best_color(x + 1, shown)
-  one_pixel_on(model, x, shown)
-  one_pixel_on(model, x + 1, second)
   if is_marked(model.pixels, x) {
     lettering_is_cheap_to_reach(model, x, held, x)
     wrong_lettering_is_dear(model, x, shown)
   } else if is_marked(model.pixels, x + 1) {
-    lettering_is_cheap_to_reach(model, x, held, x + 1)
     wrong_lettering_is_dear(model, x + 1, second)
   } else if is_marked(model.pixels, x + 2) {
-    lettering_is_cheap_to_reach(model, x, held, x + 2)
     wrong_lettering_is_dear(model, x + 2, model.best_color(x + 2, second))
   }
 }
@@ -143,13 +105,6 @@ proof fn cost_is_extra_error(pixel: Pixel, shown: Color) {
 
   claim color_cost(pixel, shown)
     == pixel_error(pixel.rgb, shown) - pixel_error(pixel.rgb, nearest(pixel.rgb))
-
-  color.levels_round_to_themselves(shown)
-  unfold level_cost(pixel, 0, shown[0])
-  unfold level_cost(pixel, 1, shown[1])
-  unfold level_cost(pixel, 2, shown[2])
-  unfold pixel_error(pixel.rgb, shown)
-  unfold pixel_error(pixel.rgb, nearest(pixel.rgb))
 }
 
 // The error of the first `count` pixels, plus the least cost of the others.
@@ -171,10 +126,8 @@ proof fn best_codes_stay_ahead(model: Model, best: [Code], other: [Code], count:
     x = count - 1
     (ours, theirs) = (color_at(best, model.palette, x), color_at(other, model.palette, x))
     best_codes_stay_ahead(model, best, other, x)
-    display.each_color_follows(other, model.palette, x)
     no_color_is_better(model, x, color_at(other, model.palette, x - 1), theirs)
     one_pixel_on(model, x, ours)
-    one_pixel_on(model, x, theirs)
     cost_is_extra_error(model.pixels[x], ours)
     cost_is_extra_error(model.pixels[x], theirs)
   }
@@ -191,8 +144,6 @@ proof fn no_codes_are_better(model: Model, best: [Code], other: [Code]) {
   lettering.exact_lettering_is_served(pixels, other, palette)
   best_codes_are_exact(model, best, end)
   best_codes_stay_ahead(model, best, other, end)
-  unfold model.least_with(end, model.best_color(end, color_at(best, palette, end - 1)))
-  unfold model.least_with(end, model.best_color(end, color_at(other, palette, end - 1)))
 }
 
 proof fn best_codes_have_least_error(model: Model, best: [Code]) {

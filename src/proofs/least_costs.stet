@@ -126,7 +126,6 @@ proof fn no_pick_is_better(model: Model, x: Int, entry: Entry, last: Entry) {
 
   claim model.least_pick(x, last) <= model.least_with(x, model.palette[entry])
 
-  unfold model.least_pick(x, last)
   if entry < last { no_pick_is_better(model, x, entry, last - 1) }
 }
 
@@ -145,7 +144,6 @@ proof fn no_level_is_better(
   claim model.least_change(x, channel, u, v, last)
     <= model.least_with(x, color_of(channel, level, u, v))
 
-  unfold model.least_change(x, channel, u, v, last)
   if level < last { no_level_is_better(model, x, channel, level, u, v, last - 1) }
 }
 
@@ -154,7 +152,6 @@ proof fn no_color_is_better(model: Model, x: Int, held: Color, shown: Color) {
 
   claim model.least_after(x, held) <= model.least_with(x, shown)
 
-  unfold model.least_after(x, held)
   if model.palette.find(shown) is some(entry) { no_pick_is_better(model, x, u8(entry), 15) }
   no_level_is_better(model, x, 0, shown[0], shown[1], shown[2], 15)
   no_level_is_better(model, x, 1, shown[1], shown[2], shown[0], 15)
@@ -163,9 +160,6 @@ proof fn no_color_is_better(model: Model, x: Int, held: Color, shown: Color) {
 
 proof fn one_pixel_on(model: Model, x: Int, shown: Color) {
   claim model.least_with(x, shown) == model.cost(x, shown) + model.least_after(x + 1, shown)
-
-  unfold model.least_with(x, shown)
-  unfold model.least_with(x + 1, model.best_color(x + 1, shown))
 }
 
 // Three codes reach any color. So whatever color is held, the rest of the row costs no more than
@@ -179,8 +173,6 @@ proof fn three_codes_catch_up(model: Model, x: Int, held: Color, other: Color, m
 
   first = model.best_color(x, other)
   second = model.best_color(x + 1, first)
-  one_pixel_on(model, x, first)
-  one_pixel_on(model, x + 1, second)
   three_codes_reach(model, x, held, model.best_color(x + 2, second), most)
 }
 
@@ -194,9 +186,7 @@ proof fn three_codes_reach(model: Model, x: Int, held: Color, target: Color, mos
   first: Color = [target[0], held[1], held[2]]
   second: Color = [target[0], target[1], held[2]]
   no_color_is_better(model, x, held, first)
-  one_pixel_on(model, x, first)
   no_color_is_better(model, x + 1, first, second)
-  one_pixel_on(model, x + 1, second)
   no_color_is_better(model, x + 2, second, target)
 }
 
@@ -204,7 +194,5 @@ proof fn three_codes_reach(model: Model, x: Int, held: Color, target: Color, mos
 proof fn colors_cost_about_the_same(model: Model, x: Int, a: Color, b: Color) {
   claim model.least_with(x, a) <= model.least_with(x, b) + 9 * inexact_cost
 
-  one_pixel_on(model, x, a)
-  one_pixel_on(model, x, b)
   three_codes_catch_up(model, x + 1, a, b, 3 * inexact_cost)
 }

@@ -8,17 +8,6 @@ pub proof fn exact_lettering_is_served(row: [Pixel], codes: [Code], palette: Pal
 
   prove every x in 0..=row.size {
     is_in_reach(row, x, color_at(codes, palette, x - 1), palette)
-  } by {
-    display.each_color_follows(codes, palette, x)
-    display.each_color_follows(codes, palette, x + 1)
-    color.levels_round_to_themselves(color_at(codes, palette, x))
-    color.levels_round_to_themselves(color_at(codes, palette, x + 1))
-  }
-
-  prove every x, pixel in row {
-    if pixel.is_lettering { nearest(pixel.rgb) == color_at(codes, palette, x) }
-  } by {
-    color.levels_round_to_themselves(color_at(codes, palette, x))
   }
 }
 
@@ -79,11 +68,6 @@ proof fn only_loads_are_new(
 
   claim count_lacking(stored, colors_of(below)) <= limit
 
-  prove every hold in waiting[loads..] { stored.has(hold.color) }
   prove waiting[loads..].count(hold => not stored.has(hold.color)) == 0
-  prove waiting == waiting[..loads] + waiting[loads..]
-  prove waiting.count(hold => not stored.has(hold.color)) <= limit
-  prove below.filter(hold => hold.last_needed != y).count(hold => not stored.has(hold.color))
-    <= limit
   prove below.count(hold => not stored.has(hold.color)) <= limit
 }

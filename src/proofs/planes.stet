@@ -148,26 +148,6 @@ spec fn Model.is_trail(self, x: Int, trail: Trail) -> Bool {
     }
 }
 
-proof fn nothing_costs_past_the_end(model: Model, planes: [Plane; 3]) {
-  require planes == [[[i32(0); level_count]; level_count]; 3]
-
-  claim model.are_planes(model.pixels.size, planes)
-
-  x = model.pixels.size
-  prove every channel in 0..3 {
-    every u in 0..16 {
-      every v in 0..16 { model.plane(x, channel, Level(u), Level(v)) == 0 }
-    }
-  } by {
-    unfold model.plane(x, channel, Level(u), Level(v))
-    unfold model.least_with(x, model.palette[model.best_entry(x, 15)])
-    unfold model.least_with(
-      x,
-      color_of(channel, model.best_level(x, channel, Level(u), Level(v), 15), Level(u), Level(v)),
-    )
-  }
-}
-
 proof fn planes_are_small(model: Model, x: Int, planes: [Plane; 3]) {
   require model.are_planes(x, planes)
 
@@ -181,11 +161,6 @@ proof fn least_after_in_planes(model: Model, x: Int, held: Color) {
       min(model.plane(x, 0, green, blue), model.plane(x, 1, blue, red)),
       min(model.plane(x, 2, red, green), 0),
     )
-
-  unfold model.least_after(x, held)
-  unfold model.plane(x, 0, green, blue)
-  unfold model.plane(x, 1, blue, red)
-  unfold model.plane(x, 2, red, green)
 }
 
 proof fn move_is_best(model: Model, x: Int, planes: [Plane; 3], held: Color, move: Move) {
@@ -262,10 +237,6 @@ proof fn four_ways_on(model: Model, x: Int, channel: Channel, level: Level, u: L
         level_cost(pixel, channel, level) + min(model.plane(x + 1, channel, u, v), 0),
         min(model.then_after(x, channel, level, v), model.then_before(x, channel, level, u)),
       )
-
-  one_pixel_on(model, x, color_of(channel, level, u, v))
-  least_after_in_planes(model, x + 1, color_of(channel, level, u, v))
-  cases channel
 }
 
 proof fn plane_steps_back(
@@ -294,7 +265,6 @@ proof fn plane_steps_back(
   claim cost_of(trail.pick) == model.least_pick(x, 15) - model.least_pick(x + 1, 15)
 
   unfold model.is_trail(x, trail)
-  unfold model.plane(x, channel, u, v)
   prove model.is_best_then_after(x, channel, v, by_column)
     and model.is_best_then_before(x, channel, u, by_row)
   four_ways_on(model, x, channel, model.best_level(x, channel, u, v, 15), u, v)
@@ -324,7 +294,6 @@ proof fn next_change_is_best(
 
   no_color_is_better(model, x, held, shown)
   one_pixel_on(model, x, shown)
-  least_after_in_planes(model, x + 1, shown)
 }
 
 proof fn tables_hold_the_costs(pixel: Pixel) {
@@ -334,7 +303,6 @@ proof fn tables_hold_the_costs(pixel: Pixel) {
       lines[256 * channel + pixel.rgb[channel]][level] == level_cost(pixel, channel, Level(level))
     }
   } by {
-    unfold level_cost(pixel, channel, Level(level))
     art_table_is_right(channel, pixel.rgb[channel], Level(level))
     lettering_table_is_right(channel, pixel.rgb[channel], Level(level))
   }

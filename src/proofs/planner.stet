@@ -24,7 +24,6 @@ proof fn a_missing_color_has_room(palette: Palette, reserved: [Color]) {
   claim has_all(palette, reserved) or any entry: Entry { is_unreserved(palette, reserved, entry) }
 
   if every entry in 0..16 { not is_unreserved(palette, reserved, Entry(entry)) } {
-    prove palette[..].all_distinct(stored => stored)
     pigeonhole(palette[..], stored => stored, reserved)
   }
 }
@@ -41,7 +40,4 @@ proof fn a_swap_loses_nothing(palette: Palette, reserved: [Color], entry: Entry,
 
   claim count_lacking(after, reserved)
     <= count_lacking(palette, reserved) - Int(reserved.has(color) and not palette.has(color))
-
-  prove every wanted in reserved { not palette.has(wanted) or after.has(wanted) }
-  prove after.has(color)
 }

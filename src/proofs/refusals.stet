@@ -24,13 +24,6 @@ proof fn called_for_colors_fit(colors: [Color], row: [Pixel]) {
   prove every palette: Palette {
     if serves_directly(palette, row) { has_all(palette, colors) and colors.size <= palette_size }
   } by {
-    prove every x in 0..row.size {
-      if needs_own_entry(row, x) { palette.has(nearest(row[x].rgb)) }
-    } by {
-      prove fixed_color(row, x - 1) is some(previous) and is_in_reach(row, x, previous, palette)
-    }
-
-    prove has_all(palette, colors)
     pigeonhole(colors, color => color, palette[..])
   }
 }
@@ -75,9 +68,6 @@ proof fn unbeaten_holds_fit(needs: [List<Color>], change_limit: Int, y: Int, hol
     if is_schedule(palettes, needs, change_limit) { holds.size <= palette_size }
   } by {
     prove idle_holds(holds, y) == holds.size
-    prove if is_schedule(palettes, needs, change_limit) {
-      idle_entries(needs, y, palettes[y], y) <= 16
-    }
   }
 }
 
@@ -116,12 +106,10 @@ proof fn oldest_loads_are_unbeaten(
     prove every since in 0..y + 1 {
       idle_holds(holds, since) <= idle_entries(needs, y, palettes[y], since)
     } by {
-      prove idle_holds(holds, since) == idle_holds(waiting[loads..], since) + idle_holds(own, since)
-      prove idle_holds(waiting, since) == idle_holds(below, since)
+      // Each load takes away an idle hold while there is one, and no change can do more.
       loads_take_the_idlest(waiting, limit, since)
       own_holds_take_entries(needs, y, own, palettes[y], since)
       if y + 1 < needs.size {
-        prove idle_holds(below, since) <= idle_entries(needs, y + 1, palettes[y + 1], since)
         only_changes_free_entries(needs, y + 1, palettes[y], palettes[y + 1], since)
       }
     }
@@ -134,13 +122,6 @@ proof fn loads_take_the_idlest(waiting: [Hold], limit: ChangeLimit, since: Int) 
   require is_oldest_first(waiting)
 
   claim idle_holds(waiting[loads..], since) <= max(idle_holds(waiting, since) - limit, 0)
-
-  prove waiting == waiting[..loads] + waiting[loads..]
-  if loads < waiting.size and waiting[loads].last_needed < since {
-    prove idle_holds(waiting[..loads], since) == loads
-  } else {
-    prove idle_holds(waiting[loads..], since) == 0
-  }
 }
 
 proof fn own_holds_take_entries(
@@ -158,10 +139,7 @@ proof fn own_holds_take_entries(
 
   wanted = needs[y].filter(color => last_need(needs, y, color) < since)
   taken = stored.filter(color => needs[y].has(color) and last_need(needs, y, color) < since)
-  prove wanted.size == idle_holds(own, since)
   pigeonhole(wanted, color => color, taken)
-  prove taken.size + idle_entries(needs, y + 1, stored, since)
-    == idle_entries(needs, y, stored, since)
 }
 
 proof fn only_changes_free_entries(
@@ -173,10 +151,4 @@ proof fn only_changes_free_entries(
 ) {
   claim idle_entries(needs, y, palette, since)
     <= idle_entries(needs, y, above, since) + changed_entries(above, palette)
-
-  prove every n in 0..17 {
-    idle_entries(needs, y, palette[..n], since)
-      <= idle_entries(needs, y, above[..n], since)
-        + range_list(0, n).count(entry => above[entry] != palette[entry])
-  }
 }
