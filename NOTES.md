@@ -10,8 +10,8 @@
 - **May lettering be refused when some cleverer plan could show it?** That can happen in one case.
   Lettering that's one free pixel after other lettering (or the row's start), and differs from it in
   all three channels, needs an entry within one channel of its color. It shares an entry that its row
-  already needs, or else gets one of its own. No search is made for a third color that would serve
-  several such pixels, or several rows.
+  already needs, or else gets one of its own, from left to right. It doesn't share one that only other
+  rows need, and no search is made for a third color that would serve several such pixels.
 
 ## Rules that must always hold
 1. No row changes more palette entries than the hardware allows.
@@ -31,4 +31,5 @@
   that fails while it's writing may leave an empty preview.
 - Runs don't lock their outputs, so two that run at once have to be given different files.
 - An output that's the same file as an input, or as the other output, is refused with exit code 2.
+  If both outputs name one file that didn't exist, it's left empty.
 - A file with anything after its last row is refused. The padding after a row's codes is ignored.

@@ -44,24 +44,42 @@ The display bytes are laid out like this, with the high byte of each number firs
 | and then 3 for every 4 pixels | The row's codes, highest bit first, padded with zeros |
 
 ## What's proved, and what isn't
-**Proved**
-- The decoder accepts exactly the files whose header and length fit that layout, and reads each write
-  and code from the place that it gives.
-- The preview is the PPM of what the display shows for the encoder's bytes, with each row starting
-  from black.
-- No row of any display bytes changes more palette entries than their header allows.
-- No file can crash the decoder or the reader of pictures, short of running out of memory.
-- Nothing is written for a picture that's refused.
+**Proved,** for every input
+- **Lettering.** Every pixel that the mask's file marks has, in the preview, exactly the samples that
+  the artwork's file has there. Otherwise the picture is refused, and nothing is written.
+- **Changes.** The header has the limit that was asked for, and no row changes more palette entries
+  than that.
+- **The preview** is the PPM of what the display shows for the bytes, with each row starting from
+  black. That goes for `decode` too.
+- **Refusals.** If any display bytes with that limit show the lettering exactly, it isn't refused.
+  This leaves out the one case in NOTES.md: bytes in which a pixel of lettering comes one free pixel
+  after other lettering (or the row's start), differs from it in all three channels, and has no
+  palette entry of its own color.
+- **Error.** Given a row's palette, no codes with exact lettering have less error than those that are
+  written. With `--dither`, that's the error from the dithered artwork. The search's 32-bit costs
+  equal the exact ones, however wide the row is.
+- **Reading.** The two readers accept exactly the well-formed pictures and display bytes, and take each
+  sample, write and code from the place that the format gives. The encoder's bytes are well formed.
+- **Writing.** `encode` empties the `--preview` file, saves the bytes to `--out`, and then saves their
+  preview, each only once the last has succeeded. It has done all three if it succeeds, and it changes
+  no other file. Neither command saves to a file until the system has said that it's not an input, or
+  the other output.
+- **Crashes.** Nothing makes the program panic, short of running out of memory. Encoding and both
+  readers always finish.
 
-**Checked on every run,** by decoding the finished bytes. If a check fails, the program panics and
-writes nothing.
-- Every pixel of lettering has exactly its supplied color.
-- The header has the change limit that was asked for.
+**Where the proofs stop.** They rely on Stet's library for parsing the command line, reading and saving
+a file, telling whether two names are one file, and sharing rows among the cores. They don't cover
+another program changing the files during a run. The display and the formats are as the spec functions
+at the ends of display.stet, frame_file.stet and picture.stet describe them, and test/hardware.py
+compares the display with a second model. The lemmas are in src/proofs/.
 
 **Only tested**
-- Given a row's palette, no codes with exact lettering have less error than those that are found.
-  The palettes are planned from estimates, so they're good but may not be the best.
-- Lettering that the display can show isn't refused, apart from one case in NOTES.md.
-- Pictures are read correctly, the bytes and the preview go to the right files, and no input is
-  overwritten.
-- A run that's stopped partway never leaves a preview that contradicts the bytes beside it.
+- The palettes are good. They're planned from estimates, so they may not be the best.
+- In the case in NOTES.md, lettering shares an entry that its row already needs.
+- The dither's pattern, the zeros that pad a row, and the figures in the report.
+- The messages and exit codes, and that a command succeeds when its files and lettering are sound.
+- Links to an input are recognized as that input.
+- A run that's stopped partway, or loses power, never leaves a preview that contradicts the bytes
+  beside it. Only the order of the saves is proved.
+
+None of these rules relies on a check at run time.
