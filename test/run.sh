@@ -44,5 +44,16 @@ ln -s new.ppm dangling
 expect_exit 2 "$PROGRAM" encode red.ppm --out dangling --preview new.ppm
 expect_text err 'new.ppm would overwrite dangling'
 
+# An output that's sent to a standard stream has just what its file would have.
+expect_exit 0 "$PROGRAM" encode red.ppm --out plain.hac --preview plain.ppm
+expect_text out 'every pixel is exact'
+for name in /dev/stdout /dev/fd/1; do
+  expect_exit 0 "$PROGRAM" encode red.ppm --out "$name" --preview /dev/stderr
+  cmp plain.hac out
+  cmp plain.ppm err
+  "$PROGRAM" encode red.ppm --out piped.hac --preview "$name" | cmp plain.ppm -
+  "$PROGRAM" decode plain.hac --preview "$name" | cmp plain.ppm -
+done
+
 expect_exit 0 "$PROGRAM" --help
 expect_text out usage
