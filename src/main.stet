@@ -40,6 +40,8 @@ Encode is cli.Cli {
 
 Decode is cli.Cli { preview as "-p --preview FILE" }
 
+const standard_output: Path = "/dev/stdout"
+
 table Problem  | exit_code: u8 {
   refused      | 1
   bad_input    | 2
@@ -146,6 +148,13 @@ fn encode(art: Path, options: Encode) {
     io.save.calls.size != 1 or after io.save returned _ { are_distinct(preview_path, out_path) }
   }
 
+  // Nothing is printed into an output.
+  claim never uses Stdout except [Console.print]
+  claim never uses Stderr
+  claim before Console.print(_) {
+    are_distinct(out_path, standard_output) and are_distinct(preview_path, standard_output)
+  }
+
   (mask, out, preview) = (options.lettering?.path(), options.out.path(), options.preview.path())
   for output in [out, preview] {
     check_distinct(output, art)
@@ -176,6 +185,8 @@ fn decode(path: Path, preview: Path) {
   }
 
   claim never uses files except [files.read, io.save]
+  claim never uses Stdout
+  claim never uses Stderr
   claim if succeeds { io.save returned _ }
 
   check_distinct(preview, path)
