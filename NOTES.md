@@ -24,6 +24,8 @@
 ## Other rules
 - Error is the squared difference of each sample, weighted 3, 4 and 2 for red, green and blue.
 - The report counts a pixel as a fringe if a channel is more than two levels (34) from the artwork.
+- The report is left out if an output goes to standard output, as with `--out /dev/stdout`, or if the
+  system can't say whether one does.
 - The pixels beside lettering take on whatever fringe it costs to keep the lettering exact.
 - Messages count rows and columns from 0, at the top left.
 - The same inputs and options always give the same bytes.

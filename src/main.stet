@@ -82,6 +82,11 @@ fn check_distinct(output: Path, other: Path) {
   if is_same { fail bad_input("{output} would overwrite {other}") }
 }
 
+// If the system can't say, it's safer to do without the report than to spoil an output.
+fn may_be_standard_output(output: Path) -> Bool {
+  io.is_same_file(output, standard_output) catch _ { true }
+}
+
 fn read_picture(path: Path) -> Picture {
   picture.parse(read_file(path)) catch picture.Damage(damage) {
     fail bad_input("{path}: {damage.message}")
@@ -171,6 +176,7 @@ fn encode(art: Path, options: Encode) {
   }
 
   save_encoding(encoding, out, preview)
+  if may_be_standard_output(out) or may_be_standard_output(preview) { return }
   Console.print("{encoding.bytes.size} bytes, {quality.measure(source, encoding.preview)}")
 }
 
