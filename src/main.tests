@@ -139,6 +139,24 @@ test "a mask has to be the artwork's size, and isn't overwritten" with scenarios
   })
 }
 
+test "an option that's given twice is refused, so no mask is passed over" with scenarios {
+  with_tool(() => {
+    write_file("odd", concat(["P6 2 1 255 ", [1, 1, 1, 0, 0, 0]]))
+    write_file("left", concat(["P5 2 1 255 ", [1, 0]]))
+    write_file("right", concat(["P5 2 1 255 ", [0, 1]]))
+    (name, again) = each(
+      ("--lettering", "--lettering right"),
+      ("--changes", "--changes 16"),
+      ("--out", "--out other"),
+      ("--preview", "--preview other"),
+    )
+
+    expect run_command("encode odd -l left -c 1 -o out -p preview {again}")
+      == failed(2, "{name} was given twice (see --help)")
+    expect ["out", "preview", "other"].all(path => read_file_bytes(path) is none)
+  })
+}
+
 test "--dither mixes the two levels beside a shade" with scenarios {
   with_tool(() => {
     header = "P6\n2 1\n255\n"
