@@ -27,6 +27,7 @@
 - The report is left out if an output goes to standard output, as with `--out /dev/stdout`, or if the
   system can't say whether one does.
 - The pixels beside lettering take on whatever fringe it costs to keep the lettering exact.
+- An option that's given twice is refused with exit code 2. So all lettering goes in one mask.
 - Messages count rows and columns from 0, at the top left.
 - The same inputs and options always give the same bytes.
 - `encode` empties the preview, replaces the display bytes, and then writes the preview. So a run

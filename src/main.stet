@@ -204,7 +204,7 @@ fn decode(path: Path, preview: Path) {
 }
 
 fn main() -> u8 {
-  command = cli.read<Command>("hac") catch e { return cli.report(e) }
+  command = cli.read<Command>("hac", reject_repeats: true) catch e { return cli.report(e) }
   {
     match command {
       :encode(art, options) => encode(art.path(), options)
