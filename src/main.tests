@@ -52,7 +52,8 @@ test "encode writes bytes, and the preview that they decode to" with scenarios {
 
 test "the change limit is in the header, and is at most 16" with scenarios {
   with_tool(() => {
-    expect run_command("encode art -o out -p preview --changes 17").exit_code == 2
+    expect run_command("encode art -o out -p preview --changes {each(-1, 17, 256)}")
+      == failed(2, "--changes must be 0 to 16 (see --help)")
     expect run_command("encode art -o out -p preview --changes 16").exit_code == 0
     expect read_file_bytes("out") is some(bytes) and bytes[8] == 16
   })
