@@ -31,7 +31,7 @@ pub data Row { writes: List<Write>, codes: List<Code> }
 pub type Side = u16 where it > 0
 
 // How many palette writes the hardware has time for before each row.
-pub type ChangeLimit = u8 where it <= palette_size
+pub type ChangeLimit = Int where 0 <= it <= palette_size
 
 // One screen. `palette` is loaded before the first row. Each row has the same number of writes, and
 // one that isn't needed stores the color that its entry already has.

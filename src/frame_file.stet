@@ -58,7 +58,7 @@ fn pack_header(frame: Frame) -> List<u8> {
   var bytes = copy magic.bytes
   bytes.put_be16(frame.width)
   bytes.put_be16(u16(frame.rows.size))
-  bytes.push(frame.change_limit)
+  bytes.push(u8(frame.change_limit))
   for color in frame.palette { bytes.extend(pack_write(Write { entry: 0, color })) }
 
   bytes
@@ -122,7 +122,7 @@ pub fn unpack(bytes: [u8]) -> Frame fails Damage {
 }
 
 fn row_size(width: Side, change_limit: ChangeLimit) -> Size {
-  2 * Int(change_limit) + 3 * ((Int(width) + 3) / 4)
+  2 * change_limit + 3 * ((Int(width) + 3) / 4)
 }
 
 fn unpack_row(bytes: [u8], start: Size, width: Side, change_limit: ChangeLimit) -> Row {
@@ -130,7 +130,7 @@ fn unpack_row(bytes: [u8], start: Size, width: Side, change_limit: ChangeLimit) 
   claim result.codes.size == width and result.writes.size == change_limit
   claim holds_row(bytes, start, result)
 
-  codes_start = start + 2 * Int(change_limit)
+  codes_start = start + 2 * change_limit
   Row {
     writes: List.filled_by(change_limit, i => unpack_write(bytes, start + 2 * i)),
     codes: List.filled_by(width, x => unpack_code(bytes, codes_start + 3 * (x / 4), x % 4)),

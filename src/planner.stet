@@ -47,7 +47,7 @@ pub fn plan(art: Artwork, reserved: [List<Color>], change_limit: ChangeLimit) ->
     }
 
     // The first palette is loaded whole, and gets extra swaps to correct its early choices.
-    swaps = if y == 0 { 2 * palette_size } else { Int(change_limit) }
+    swaps = if y == 0 { 2 * palette_size } else { change_limit }
     if swaps > 0 {
       improve(edit palette, upcoming(edges[y..], change_limit), reserved[y], swaps)
     }
