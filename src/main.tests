@@ -130,6 +130,33 @@ test "a refusal says where the lettering is wrong, and leaves earlier outputs al
   })
 }
 
+// Thin strokes in two gradients, each after one free pixel. That pixel's color is the same all the
+// way down, and is a channel from the stroke's.
+fn two_gradients() -> List<u8> {
+  var samples = List<u8>()
+  for level in 1..=12 {
+    samples += [255, 0, 17, 255, u8(17 * level), 17, 0, 0, 255, 0, u8(17 * (level + 1)), 255]
+  }
+
+  samples
+}
+
+test "a refusal doesn't blame the hardware for lettering that it can show" with scenarios {
+  with_tool(() => {
+    write_file("strokes", concat(["P6 4 12 255 ", two_gradients()]))
+    write_mask(4, 12)
+    expect run_command("encode strokes -l mask -o out -p preview -c 0")
+      == CommandResult { stdout: "77 bytes, every pixel is exact\n" }
+
+    write_file("mask", concat(["P5 4 12 255 ", List.filled_by(4 * 12, i => u8(i % 2))]))
+    expect run_command("encode strokes -l mask -o out -p preview -c 0") == failed(
+      1,
+      "strokes is refused: no palettes were found for the lettering from row 3 down, though "
+        + "there may be some. Where one free pixel separates two of its colors, try two",
+    )
+  })
+}
+
 test "a mask has to be the artwork's size, and isn't overwritten" with scenarios {
   with_tool(() => {
     write_mask(1, 2)
