@@ -63,6 +63,13 @@ pub fn encode(art: Artwork, change_limit: ChangeLimit, dithers: Bool = false) ->
     }
   }
 
+  // Even in that case, it's never called impossible.
+  claim every frame: Frame {
+    if frame.change_limit == change_limit and shows_lettering(frame, art) {
+      succeeds or fails lettering.Refusal.not_found(_)
+    }
+  }
+
   prove every frame: Frame {
     if frame.change_limit == change_limit
         and shows_lettering(frame, art)

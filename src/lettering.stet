@@ -18,6 +18,7 @@ pub type Refusal =
   | between_levels(x: Int, y: Int, rgb: Rgb)
   | too_many_colors(y: Int, count: Int)
   | too_few_changes(y: Int)
+  | not_found(y: Int)  // the case in NOTES.md, which some other palettes might show
 
 pub Refusal is Shown {
   fn text(self) -> Text {
@@ -28,6 +29,8 @@ pub Refusal is Shown {
         + "and there are only {palette_size} entries"
       :too_few_changes(y) => "the lettering from row {y} down calls for new palette colors "
         + "faster than they can be changed"
+      :not_found(y) => "no palettes were found for the lettering from row {y} down, though there "
+        + "may be some. Where one free pixel separates two of its colors, try two"
     }
   }
 }
