@@ -11,7 +11,10 @@
   Lettering that's one free pixel after other lettering (or the row's start), and differs from it in
   all three channels, needs an entry within one channel of its color. It shares an entry that its row
   already needs, or else gets one of its own, from left to right. It doesn't share one that only other
-  rows need, and no search is made for a third color that would serve several such pixels.
+  rows need, and no search is made for a third color that would serve several such pixels. The message
+  then says that no palettes were found, and suggests wider gaps. Text with one-pixel gaps can meet
+  this: letters in four alternating gradients do with `--changes 1`, and 50 letters in unrelated
+  colors sometimes do by default. A wider search would accept more of these, but would be slower.
 
 ## Rules that must always hold
 1. No row changes more palette entries than the hardware allows.

@@ -71,10 +71,10 @@ pub fn encode(art: Artwork, change_limit: ChangeLimit, dithers: Bool = false) ->
   }
 
   prove every frame: Frame {
-    if frame.change_limit == change_limit
-        and shows_lettering(frame, art)
-        and has_own_entries(frame, art) {
+    if frame.change_limit == change_limit and shows_lettering(frame, art) {
       lettering.would_do(palettes_of(frame), art, change_limit)
+        and (not has_own_entries(frame, art)
+          or lettering.all_have_own_entries(palettes_of(frame), art))
     }
   } by {
     its_palettes_would_do(frame, art)

@@ -171,7 +171,7 @@ test "the case in NOTES.md: no third color is sought to serve several pixels in 
   expect encode(
     art_of([spaced_row(crowded_inks, 1) + spaced_row(others, 0)]),
     3,
-  ) fails lettering.Refusal.too_many_colors(0, 17)
+  ) fails lettering.Refusal.not_found(0)
 }
 
 test "the case in NOTES.md: an entry is shared within a row, but not between rows" {
@@ -183,6 +183,6 @@ test "the case in NOTES.md: an entry is shared within a row, but not between row
   // The same palette would be enough for this.
   apart =
     art_of([spaced_row(grays, 0), spaced_row(near, 1) + List.filled(14, Pixel { rgb: [0; 3] })])
-  expect encode(apart, 0) fails lettering.Refusal.too_few_changes(0)
+  expect encode(apart, 0) fails lettering.Refusal.not_found(0)
   expect_exact_lettering(apart, encode(apart, 1).preview)
 }

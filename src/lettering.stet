@@ -30,7 +30,7 @@ pub Refusal is Shown {
       :too_few_changes(y) => "the lettering from row {y} down calls for new palette colors "
         + "faster than they can be changed"
       :not_found(y) => "no palettes were found for the lettering from row {y} down, though there "
-        + "may be some. Where one free pixel separates two of its colors, try two"
+        + "may be some. Try widening its one-pixel gaps to two pixels"
     }
   }
 }
@@ -49,19 +49,41 @@ pub fn reserve(art: Artwork, change_limit: ChangeLimit) -> List<List<Color>> fai
   }
 
   claim every palettes: List<Palette> {
-    if would_do(palettes, art, change_limit) { succeeds }
+    if would_do(palettes, art, change_limit) {
+      succeeds or (fails :not_found(_) and not all_have_own_entries(palettes, art))
+    }
   }
 
-  var needs = List<List<Color>>()
+  var needs = List<Needs>()
   for y, row in art.rows {
-    invariant needs.size == y and every above in 0..y { serves(needs[above], art.rows[above]) }
+    invariant needs.size == y
+      and every above in 0..y { are_needs_of(needs[above], art.rows[above]) }
 
-    needs.push(colors_needed(row, y))
+    needs.push(needs_of(row, y))
   }
 
-  reserved = schedule(needs, palette_size, change_limit)
+  // If even the exact needs can't be met, the display can't show the lettering.
+  _ = schedule(needs.map(row_needs => row_needs.exactly), palette_size, change_limit)
+
+  // From here on, a failure may just be a poor choice of entries.
+  var chosen = List<List<Color>>()
+  for y, row in art.rows {
+    invariant chosen.size == y and every above in 0..y {
+      serves(chosen[above], art.rows[above]) and is_unavoidable(chosen[above], art.rows[above])
+    }
+
+    entries = choose_entries(needs[y])
+    proof chosen_entries_serve(needs[y], entries, row)
+    if entries.size > palette_size { fail :not_found(y) }
+    chosen.push(entries)
+  }
+
+  reserved = schedule(chosen, palette_size, change_limit) catch :too_few_changes(y) {
+    fail :not_found(y)
+  }
+
   prove every y, row in art.rows { serves(reserved[y], row) } by {
-    more_colors_still_serve(needs[y], reserved[y], row)
+    more_colors_still_serve(chosen[y], reserved[y], row)
   }
 
   reserved
@@ -71,19 +93,22 @@ fn channels_apart(a: Color, b: Color) -> Int {
   Int(a[0] != b[0]) + Int(a[1] != b[1]) + Int(a[2] != b[2])
 }
 
-fn colors_needed(row: [Pixel], y: Int) -> List<Color> fails Refusal {
-  claim if succeeds { serves(result, row) and is_unavoidable(result, row) }
+// The colors that a row's palette has to hold, and those that it has to come within a channel of.
+// The second kind is for lettering that's one free pixel after other lettering.
+data Needs { exactly: List<Color>, nearly: List<Color> }
+
+fn needs_of(row: [Pixel], y: Int) -> Needs fails Refusal {
+  claim if succeeds { are_needs_of(result, row) }
   claim every palette: Palette {
-    if serves_directly(palette, row) { succeeds }
+    if serves(palette, row) { succeeds }
   }
 
-  // A color that's one free pixel after other lettering can use an entry that's a channel off.
   var needed = Set<Color>(), needed_nearly = Set<Color>()
   var previous = black, previous_x = -1
   for x, pixel in row {
     invariant -1 <= previous_x < x and fixed_color(row, previous_x) == previous
-    invariant every ink in needed { is_called_for(row, ink) }
-    invariant every ink in needed_nearly { is_called_for(row, ink) }
+    invariant every ink in needed { is_needed_exactly(row, ink) }
+    invariant every ink in needed_nearly { is_needed_nearly(row, ink) }
     invariant every i in previous_x + 1..x { not is_marked(row, i) }
     invariant every i in 0..x {
       if is_marked(row, i) {
@@ -105,20 +130,28 @@ fn colors_needed(row: [Pixel], y: Int) -> List<Color> fails Refusal {
     (previous, previous_x) = (exact, x)
   }
 
-  spec exactly = needed
-  for wanted in needed_nearly {
-    invariant every stored in exactly { needed.has(stored) }
-    invariant every ink in needed_nearly {
-      _rest.has(ink) or any stored in needed { differing_channels(stored, ink) <= 1 }
+  proof exact_needs_fit(needed.keys(), row)
+  if needed.size > palette_size { fail :too_many_colors(y, needed.size) }
+  Needs { exactly: needed.keys(), nearly: needed_nearly.keys() }
+}
+
+// A color that's nearly needed shares an entry if it can, and otherwise gets one of its own.
+fn choose_entries(needs: Needs) -> List<Color> {
+  proved require needs.exactly.all_distinct(color => color)
+  claim are_entries_for(result, needs)
+
+  var entries = needs.exactly
+  for done, wanted in needs.nearly {
+    invariant entries.all_distinct(color => color) and has_all(entries, needs.exactly)
+    invariant every stored in entries { needs.exactly.has(stored) or needs.nearly.has(stored) }
+    invariant every i in 0..done {
+      any stored in entries { differing_channels(stored, needs.nearly[i]) <= 1 }
     }
 
-    if not needed.any(stored => channels_apart(stored, wanted) <= 1) { needed.add(wanted) }
+    if not entries.any(stored => channels_apart(stored, wanted) <= 1) { entries.push(wanted) }
   }
 
-  proof called_for_colors_fit(needed.keys(), row)
-  if needed.size > palette_size { fail :too_many_colors(y, needed.size) }
-  proof entries_serve(needed.keys(), row)
-  needed.keys()
+  entries
 }
 
 // A color that a row has to hold, and the nearest row above that needs it, or -1.
@@ -279,13 +312,17 @@ pub spec fn has_own_entries(palette: Palette, row: [Pixel]) -> Bool {
   }
 }
 
-pub spec fn serves_directly(palette: Palette, row: [Pixel]) -> Bool {
+pub spec fn all_have_own_entries(palettes: [Palette], art: Artwork) -> Bool {
+  palettes.size == art.rows.size and every y, row in art.rows { has_own_entries(palettes[y], row) }
+}
+
+spec fn serves_directly(palette: Palette, row: [Pixel]) -> Bool {
   serves(palette, row) and has_own_entries(palette, row)
 }
 
 pub spec fn would_do(palettes: [Palette], art: Artwork, change_limit: Int) -> Bool {
   palettes.size == art.rows.size
-    and (every y, row in art.rows { serves_directly(palettes[y], row) })
+    and (every y, row in art.rows { serves(palettes[y], row) })
     and every y in 1..palettes.size {
       changed_entries(palettes[y - 1], palettes[y]) <= change_limit
     }

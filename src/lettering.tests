@@ -4,6 +4,7 @@ const free = Pixel { rgb: [1, 2, 3] }
 
 fn letter(shown: Color) -> Pixel { Pixel { rgb: to_rgb(shown), is_lettering: true } }
 fn gray(level: Int) -> Color { [Level(level); 3] }
+fn colors_needed(row: [Pixel], y: Int) -> List<Color> { choose_entries(needs_of(row, y)) }
 
 test "lettering needs an entry only if there's no time to change its channels" {
   white = letter(gray(15))

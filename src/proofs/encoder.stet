@@ -22,10 +22,11 @@ spec fn palettes_of(frame: Frame) -> List<Palette> {
 }
 
 proof fn its_palettes_would_do(frame: Frame, art: Artwork) {
-  require shows_lettering(frame, art), has_own_entries(frame, art)
+  require shows_lettering(frame, art)
 
   palettes = palettes_of(frame)
   claim lettering.would_do(palettes, art, frame.change_limit)
+  claim if has_own_entries(frame, art) { lettering.all_have_own_entries(palettes, art) }
 
   prove every y, row in art.rows { serves(palettes[y], row) } by {
     lettering.exact_lettering_is_served(row, frame.rows[y].codes, palettes[y])

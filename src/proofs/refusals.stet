@@ -1,10 +1,38 @@
-// Shows that `reserve` only refuses what no palettes could serve directly.
+// Shows that `reserve` only calls impossible what no palettes could serve, and only refuses what
+// none could serve directly.
 part of lettering
 
-spec fn is_called_for(row: [Pixel], ink: Color) -> Bool {
-  any x in 0..row.size {
-    nearest(row[x].rgb) == ink and (needs_own_entry(row, x) or needs_near_entry(row, x))
-  }
+spec fn is_needed_exactly(row: [Pixel], ink: Color) -> Bool {
+  any x in 0..row.size { nearest(row[x].rgb) == ink and needs_own_entry(row, x) }
+}
+
+spec fn is_needed_nearly(row: [Pixel], ink: Color) -> Bool {
+  any x in 0..row.size { nearest(row[x].rgb) == ink and needs_near_entry(row, x) }
+}
+
+spec fn are_needs_of(needs: Needs, row: [Pixel]) -> Bool {
+  needs.exactly.all_distinct(color => color)
+    and (every palette: Palette {
+      if serves(palette, row) { has_all(palette, needs.exactly) }
+    })
+    and (every ink in needs.nearly { is_needed_nearly(row, ink) })
+    and every x in 0..row.size {
+      if is_marked(row, x) {
+        ink = nearest(row[x].rgb)
+        to_rgb(ink) == row[x].rgb
+          and (not needs_own_entry(row, x) or needs.exactly.has(ink))
+          and (not needs_near_entry(row, x) or needs.nearly.has(ink))
+      }
+    }
+}
+
+spec fn are_entries_for(entries: [Color], needs: Needs) -> Bool {
+  entries.all_distinct(color => color)
+    and has_all(entries, needs.exactly)
+    and (every stored in entries { needs.exactly.has(stored) or needs.nearly.has(stored) })
+    and every ink in needs.nearly {
+      any stored in entries { differing_channels(stored, ink) <= 1 }
+    }
 }
 
 spec fn is_unavoidable(colors: [Color], row: [Pixel]) -> Bool {
@@ -13,18 +41,29 @@ spec fn is_unavoidable(colors: [Color], row: [Pixel]) -> Bool {
   }
 }
 
-proof fn called_for_colors_fit(colors: [Color], row: [Pixel]) {
-  require colors.all_distinct(color => color), every ink in colors { is_called_for(row, ink) }
+proof fn exact_needs_fit(colors: [Color], row: [Pixel]) {
+  require colors.all_distinct(color => color), every ink in colors { is_needed_exactly(row, ink) }
 
-  claim is_unavoidable(colors, row)
   claim every palette: Palette {
-    if serves_directly(palette, row) { colors.size <= palette_size }
-  }
-
-  prove every palette: Palette {
-    if serves_directly(palette, row) { has_all(palette, colors) and colors.size <= palette_size }
+    if serves(palette, row) { has_all(palette, colors) and colors.size <= palette_size }
   } by {
     pigeonhole(colors, color => color, palette[..])
+  }
+}
+
+proof fn chosen_entries_serve(needs: Needs, entries: [Color], row: [Pixel]) {
+  require are_needs_of(needs, row), are_entries_for(entries, needs)
+
+  claim serves(entries, row) and is_unavoidable(entries, row)
+  claim every palette: Palette {
+    if serves_directly(palette, row) { entries.size <= palette_size }
+  }
+
+  entries_serve(entries, row)
+  prove every palette: Palette {
+    if serves_directly(palette, row) { has_all(palette, entries) and entries.size <= palette_size }
+  } by {
+    pigeonhole(entries, color => color, palette[..])
   }
 }
 
