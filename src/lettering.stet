@@ -107,9 +107,12 @@ fn needs_of(row: [Pixel], y: Int) -> Needs fails Refusal {
   var previous = black, previous_x = -1
   for x, pixel in row {
     invariant -1 <= previous_x < x and fixed_color(row, previous_x) == previous
+    invariant every i in previous_x + 1..x { not is_marked(row, i) }
+
+    // Neither set has a color that the row doesn't call for.
     invariant every ink in needed { is_needed_exactly(row, ink) }
     invariant every ink in needed_nearly { is_needed_nearly(row, ink) }
-    invariant every i in previous_x + 1..x { not is_marked(row, i) }
+
     invariant every i in 0..x {
       if is_marked(row, i) {
         ink = nearest(row[i].rgb)
@@ -141,13 +144,7 @@ fn choose_entries(needs: Needs) -> List<Color> {
   claim are_entries_for(result, needs)
 
   var entries = needs.exactly
-  for done, wanted in needs.nearly {
-    invariant entries.all_distinct(color => color) and has_all(entries, needs.exactly)
-    invariant every stored in entries { needs.exactly.has(stored) or needs.nearly.has(stored) }
-    invariant every i in 0..done {
-      any stored in entries { differing_channels(stored, needs.nearly[i]) <= 1 }
-    }
-
+  for wanted in needs.nearly {
     if not entries.any(stored => channels_apart(stored, wanted) <= 1) { entries.push(wanted) }
   }
 
@@ -205,6 +202,8 @@ fn holds_for(needs: [List<Color>]) -> List<List<Hold>> {
   var last_rows = Map<Color, Int>(), own_holds = List<List<Hold>>()
   for y, colors in needs {
     invariant own_holds.size == y
+
+    // The map has the latest row so far that needs each color.
     invariant every color: Color { (last_rows.get(color) else -1) == last_need(needs, y, color) }
 
     own_holds.push(colors.map(needed => Hold {

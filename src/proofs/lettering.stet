@@ -23,20 +23,6 @@ spec fn needs_own_entry(row: [Pixel], x: Int) -> Bool {
     and differing_channels(previous, nearest(row[x].rgb)) > 1
 }
 
-proof fn entries_serve(stored: [Color], row: [Pixel]) {
-  require every x in 0..row.size {
-    if is_marked(row, x) {
-      ink = nearest(row[x].rgb)
-      to_rgb(ink) == row[x].rgb
-        and (not needs_own_entry(row, x) or stored.has(ink))
-        and (not needs_near_entry(row, x)
-          or any near in stored { differing_channels(near, ink) <= 1 })
-    }
-  }
-
-  claim serves(stored, row)
-}
-
 // The nearest row above y that needs the color, or -1.
 spec fn last_need(needs: [List<Color>], y: Int, color: Color) -> Int {
   decreases max(y, 0)

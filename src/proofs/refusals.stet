@@ -59,7 +59,6 @@ proof fn chosen_entries_serve(needs: Needs, entries: [Color], row: [Pixel]) {
     if serves_directly(palette, row) { entries.size <= palette_size }
   }
 
-  entries_serve(entries, row)
   prove every palette: Palette {
     if serves_directly(palette, row) { has_all(palette, entries) and entries.size <= palette_size }
   } by {
