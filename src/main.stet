@@ -53,6 +53,12 @@ data Failure { problem: Problem, message: Text }
 // Only the two commands touch files, and each is given what the command line says.
 claim never uses files except [encode, decode]
 
+// An output may be a standard stream, so nothing but `encode`'s report, the help and the messages
+// of a failed run are printed.
+claim never uses Stdout except [encode, cli.read, cli.report]
+claim never uses Stderr except [cli.report, io.report]
+claim never uses Log except [cli.report, io.report]
+
 claim before encode(art, options) {
   last cli.read<Command>(_, _, _, _, _) returned :encode(file, given)
     and art == file.path()
@@ -155,7 +161,6 @@ fn encode(art: Path, options: Encode) {
 
   // Nothing is printed into an output.
   claim never uses Stdout except [Console.print]
-  claim never uses Stderr
   claim before Console.print(_) {
     are_distinct(out_path, standard_output) and are_distinct(preview_path, standard_output)
   }
@@ -191,8 +196,6 @@ fn decode(path: Path, preview: Path) {
   }
 
   claim never uses files except [files.read, io.save]
-  claim never uses Stdout
-  claim never uses Stderr
   claim if succeeds { io.save returned _ }
 
   check_distinct(preview, path)
