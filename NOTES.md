@@ -15,6 +15,11 @@
   then says that no palettes were found, and suggests wider gaps. Text with one-pixel gaps can meet
   this: letters in four alternating gradients do with `--changes 1`, and 50 letters in unrelated
   colors sometimes do by default. A wider search would accept more of these, but would be slower.
+- **Should two runs be able to share their outputs?** Runs take no lock. If two write the same files at
+  once, both can succeed and leave one's bytes beside the other's preview. A lock would need a third
+  file, or access to the outputs' folders, which the program doesn't have.
+- **May a failed run lose the old preview?** It's emptied before the bytes are saved, so that it never
+  contradicts them. So even a mistyped `--out` leaves it empty, until `decode` draws it again.
 
 ## Rules that must always hold
 1. No row changes more palette entries than the hardware allows.
@@ -35,7 +40,9 @@
 - The same inputs and options always give the same bytes.
 - `encode` empties the preview, replaces the display bytes, and then writes the preview. So a run
   that fails while it's writing may leave an empty preview.
-- Runs don't lock their outputs, so two that run at once have to be given different files.
+- If the report can't be printed, the exit code is 101, though both outputs have been saved.
+- An output may be a file, standard output or standard error, but not any other pipe.
 - An output that's the same file as an input, or as the other output, is refused with exit code 2.
   If both outputs name one file that didn't exist, it's left empty.
+- A picture with a comment straight after its header's 255 is refused as damaged.
 - A file with anything after its last row is refused. The padding after a row's codes is ignored.

@@ -54,7 +54,8 @@ The display bytes are laid out like this, with the high byte of each number firs
 - **Refusals.** If any display bytes with that limit show the lettering exactly, it isn't refused.
   This leaves out the one case in NOTES.md: bytes in which a pixel of lettering comes one free pixel
   after other lettering (or the row's start), differs from it in all three channels, and has no
-  palette entry of its own color.
+  palette entry of its own color. Those may be refused, but only with "no palettes were found".
+  Any other refusal means that the display can't show the lettering.
 - **Error.** Given a row's palette, no codes with exact lettering have less error than those that are
   written. With `--dither`, that's the error from the dithered artwork. The search's 32-bit costs
   equal the exact ones, however wide the row is.
@@ -63,21 +64,24 @@ The display bytes are laid out like this, with the high byte of each number firs
 - **Writing.** `encode` empties the `--preview` file, saves the bytes to `--out`, and then saves their
   preview, each only once the last has succeeded. It has done all three if it succeeds, and it changes
   no other file. Neither command saves to a file until the system has said that it's not an input, or
-  the other output.
+  the other output. The report is only printed once it has said that neither output is standard
+  output.
 - **Crashes.** Nothing makes the program panic, short of running out of memory. Encoding and both
   readers always finish.
 
 **Where the proofs stop.** They rely on Stet's library for parsing the command line, reading and saving
 a file, telling whether two names are one file, and sharing rows among the cores. They don't cover
-another program changing the files during a run. The display and the formats are as the spec functions
-at the ends of display.stet, frame_file.stet and picture.stet describe them, and test/hardware.py
-compares the display with a second model. The lemmas are in src/proofs/.
+another program, or a second run, changing the files during a run. The display and the formats are as
+the spec functions at the ends of display.stet, frame_file.stet and picture.stet describe them, and
+test/hardware.py compares the display with a second model. The lemmas are in src/proofs/.
 
 **Only tested**
 - The palettes are good. They're planned from estimates, so they may not be the best.
 - In the case in NOTES.md, lettering shares an entry that its row already needs.
 - The dither's pattern, the zeros that pad a row, and the figures in the report.
-- The messages and exit codes, and that a command succeeds when its files and lettering are sound.
+- The messages and exit codes, including which reason and which row a refusal names.
+- A command succeeds when its files and lettering are sound.
+- An option that's given twice, such as a second mask, is refused.
 - Links to an input are recognized as that input.
 - A run that's stopped partway, or loses power, never leaves a preview that contradicts the bytes
   beside it. Only the order of the saves is proved.
