@@ -1,48 +1,60 @@
 # Notes
 
 ## Open questions
-- **How many palette changes does the hardware allow?** The spec says "a few". It's 3 between one
-  row and the next, unless `--changes` gives another number.
-- **How deep is the color?** Six bits leave four for a channel's value, so each channel has 16
-  levels, and there are 16 palette entries. Lettering in a color that falls between those levels is
-  refused, and never rounded.
-- **Which color does a row start from?** Black, whatever the palette holds.
-- **May lettering be refused when some cleverer plan could show it?** That can happen in one case.
-  Lettering that's one free pixel after other lettering (or the row's start), and differs from it in
-  all three channels, needs an entry within one channel of its color. It shares an entry that its row
-  already needs, or else gets one of its own, from left to right. It doesn't share one that only other
-  rows need, and no search is made for a third color that would serve several such pixels. The message
-  then says that no palettes were found, and suggests wider gaps. Text with one-pixel gaps can meet
-  this: letters in four alternating gradients do with `--changes 1`, and 50 letters in unrelated
-  colors sometimes do by default. A wider search would accept more of these, but would be slower.
-- **Should two runs be able to share their outputs?** Runs take no lock. If two write the same files at
-  once, both can succeed and leave one's bytes beside the other's preview. A lock would need a third
-  file, or access to the outputs' folders, which the program doesn't have.
-- **May a failed run lose the old preview?** It's emptied before the bytes are saved, so that it never
-  contradicts them. So even a mistyped `--out` leaves it empty, until `decode` draws it again.
+There are none.
 
 ## Rules that must always hold
-1. No row changes more palette entries than the hardware allows.
-2. The preview is exactly what the display shows for the bytes that were written.
-3. Every pixel of lettering has exactly the color that I supplied, or my picture is refused and
-   nothing is written.
-4. Each row starts from black, so no pixel of one row smears into the next.
-5. My artwork is never overwritten, and a damaged file gets a message and not a crash.
+1. No row of any frame changes more palette entries than the hardware allows.
+2. The preview is exactly what the display shows for each frame of the bytes that were written.
+3. In every frame, every pixel of lettering has exactly the color that I supplied, or my picture is
+   refused and nothing is written.
+4. Each row of every frame starts from black, so no pixel of one row smears into the next.
+5. A still pixel never flickers: every frame shows it in the same color. A pixel *moves* if its
+   supplied color, or whether it's lettering, differs between any two frames. It's *still* if neither
+   it nor any pixel within two columns of it in its row moves.
+6. My artwork is never overwritten, and a damaged file gets a message and not a crash.
 
 ## Other rules
+- Lettering in a color that falls between the display's levels is refused, and never rounded.
+- **The one case in which lettering may be refused, though some cleverer plan could show it.**
+  Lettering that's one free pixel after other lettering (or the row's start), and differs from it in
+  all three channels, needs an entry within one channel of its color. It shares an entry that its row
+  already needs in any frame, or else gets one of its own, frame by frame and from left to right. It
+  doesn't share one that only other rows need, and no search is made for a third color that would
+  serve several such pixels. The message then says that no palettes were found, and suggests wider
+  gaps. Text with one-pixel gaps can meet this: letters in four alternating gradients do with
+  `--changes 1`, and 50 letters in unrelated colors sometimes do by default.
 - Error is the squared difference of each sample, weighted 3, 4 and 2 for red, green and blue.
-- The report counts a pixel as a fringe if a channel is more than two levels (34) from the artwork.
+- The report counts every frame's pixels. It counts one as a fringe if a channel is more than two
+  levels (34) from the artwork.
 - The report is left out if an output goes to standard output, as with `--out /dev/stdout`, or if the
   system can't say whether one does.
 - The pixels beside lettering take on whatever fringe it costs to keep the lettering exact.
+- `--frames` is from 1 to 255, and has to divide the height. Otherwise the exit code is 2, and nothing
+  is written.
+- All frames share one first palette and one set of row writes. Every frame counts equally when
+  they're planned, so what's on screen for longer is served first.
+- If the frames' lettering can't share the palettes, the picture is refused, counting the colors that
+  all frames call for in a row.
+- Given the palettes, frame 0 has the least error. Each later frame has the least error that keeps its
+  lettering and the still pixels. `--dither` gives every frame the same pattern.
+- Two frames with the same artwork and lettering in a row show that row alike. Neither that nor a
+  still pixel is ever a reason to refuse.
+- A later frame stores exactly the rows whose artwork or lettering differs from frame 0's, even if
+  their codes come out the same. Two marks in a mask are the same, however bright they are.
 - An option that's given twice is refused with exit code 2. So all lettering goes in one mask.
-- Messages count rows and columns from 0, at the top left.
+- Messages count rows and columns from 0, at a frame's top left. If there are several frames, a
+  refusal for a color between levels names the frame too: the first, in the highest row that has one.
 - The same inputs and options always give the same bytes.
 - `encode` empties the preview, replaces the display bytes, and then writes the preview. So a run
-  that fails while it's writing may leave an empty preview.
+  that fails while it's writing, even for a mistyped `--out`, may leave an empty preview.
+- Runs take no lock. If two write the same files at once, both can succeed and leave one's bytes
+  beside the other's preview.
 - If the report can't be printed, the exit code is 101, though both outputs have been saved.
 - An output may be a file, standard output or standard error, but not any other pipe.
 - An output that's the same file as an input, or as the other output, is refused with exit code 2.
   If both outputs name one file that didn't exist, it's left empty.
 - A picture with a comment straight after its header's 255 is refused as damaged.
 - A file with anything after its last row is refused. The padding after a row's codes is ignored.
+- `HACF` bytes are refused with exit code 2 if they have under two frames or over 65535 rows in all,
+  or if a frame's row numbers don't rise or lie outside the frame.
