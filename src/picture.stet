@@ -2,6 +2,7 @@
 // gray, at one byte a sample.
 must not panic
 
+import ./animation { Animation, patched }
 import ./color { Rgb, to_rgb }
 import ./display { Frame, Side }
 
@@ -29,6 +30,15 @@ pub fn of_frame(frame: Frame) -> Picture {
   }
 
   Picture { width: frame.width, rows: frame.show().map(row => row.map(color => to_rgb(color))) }
+}
+
+// Returns what the display shows for each frame, stacked from the top.
+pub fn of_animation(screen: Animation) -> Picture {
+  claim is_preview_of(result, screen)
+
+  var rows = of_frame(screen.first).rows
+  for patches in screen.later { rows.append(of_frame(patched(screen.first, patches)).rows) }
+  Picture { width: screen.first.width, rows }
 }
 
 pub fn Picture.to_ppm(self) -> List<u8> {
@@ -118,6 +128,19 @@ fn read_number(bytes: [u8], edit at: Size) -> Int fails Damage {
   at = bytes.skip(start, digits)
   prove every i in start..at + 1 { digits_end(bytes, i) == digits_end(bytes, start) }
   bytes[start..at].parse_digits(10) else fail :bad_header
+}
+
+pub spec fn is_preview_of(preview: Picture, screen: Animation) -> Bool {
+  height = screen.first.rows.size
+  preview.width == screen.first.width
+    and preview.rows.size == screen.frame_count() * height
+    and every frame in 0..screen.frame_count() {
+      every y in 0..height {
+        every x, rgb in preview.rows[frame * height + y] {
+          rgb == to_rgb(screen.color(frame, y, x))
+        }
+      }
+    }
 }
 
 // The rest of this file restates the format a byte at a time, for the claims.
