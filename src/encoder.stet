@@ -4,6 +4,7 @@ must not panic
 part proofs/encoder
 
 import parallel
+import ./animation { Animation }
 import ./artwork { Artwork, Pixel, has_same_lettering }
 import ./color { Color }
 import ./display {
@@ -17,31 +18,33 @@ import ./picture { Picture }
 import ./planner
 import ./search
 
-// The frame and the preview come from the bytes alone, and not from what the search meant them to
+// The frames and the preview come from the bytes alone, and not from what the search meant them to
 // be.
-pub type Encoding { pub readonly bytes: List<u8>, frame: Frame, pub readonly preview: Picture }
-  claim frame_file.is_well_formed(@bytes) and frame_file.holds_frame(@bytes, @frame)
-  claim @preview == picture.of_frame(@frame)
+pub type Encoding { pub readonly bytes: List<u8>, screen: Animation, pub readonly preview: Picture }
+  claim frame_file.is_well_formed(@bytes) and frame_file.holds_animation(@bytes, @screen)
+  claim picture.is_preview_of(@preview, @screen)
 
-fn Encoding.of(fitted: Frame) -> Encoding {
-  claim result.frame == fitted
+fn Encoding.of(fitted: Animation) -> Encoding {
+  claim result.screen == fitted
 
   bytes = frame_file.pack(fitted)
-  frame = frame_file.unpack(bytes) catch _ { never }
-  proof frame_file.holds_one_frame(bytes, frame, fitted)
-  preview = picture.of_frame(frame)
-  Encoding { bytes, frame, preview }
+  screen = frame_file.unpack(bytes) catch _ { never }
+  proof frame_file.holds_one_animation(bytes, screen, fitted)
+  preview = picture.of_animation(screen)
+  Encoding { bytes, screen, preview }
 }
 
 pub fn encode(art: Artwork, change_limit: ChangeLimit, dithers: Bool = false) -> Encoding {
   claim terminates
 
   // The header has the limit that was asked for, and no row changes more palette entries than that.
-  claim if succeeds { result.frame.change_limit == change_limit }
+  claim if succeeds { result.screen.first.change_limit == change_limit }
   claim if succeeds {
-    every y in 0..result.frame.rows.size {
-      changed_entries(palette_after(result.frame, y), palette_after(result.frame, y + 1))
-        <= change_limit
+    every y in 0..result.screen.first.rows.size {
+      changed_entries(
+        palette_after(result.screen.first, y),
+        palette_after(result.screen.first, y + 1),
+      ) <= change_limit
     }
   }
 
@@ -50,7 +53,7 @@ pub fn encode(art: Artwork, change_limit: ChangeLimit, dithers: Bool = false) ->
 
   // Given a row's palette, no codes with exact lettering have less error.
   claim if succeeds {
-    has_least_error(result.frame, if dithers { dither.apply(art) } else { art })
+    has_least_error(result.screen.first, if dithers { dither.apply(art) } else { art })
   }
 
   // Lettering that some frame shows isn't refused, unless that frame relies on the case in
@@ -82,13 +85,15 @@ pub fn encode(art: Artwork, change_limit: ChangeLimit, dithers: Bool = false) ->
 
   reserved = lettering.reserve(art, change_limit)
   target = if dithers { dither.apply(art) } else { art }
-  encoding = Encoding.of(fit(target, reserved, change_limit))
-  proof preview_has_the_lettering(encoding.frame, encoding.preview, target, art)
-  prove every y in 0..encoding.frame.rows.size {
-    changed_entries(palette_after(encoding.frame, y), palette_after(encoding.frame, y + 1))
-      <= change_limit
+  encoding = Encoding.of(Animation { first: fit(target, reserved, change_limit) })
+  proof preview_has_the_lettering(encoding.screen.first, encoding.preview, target, art)
+  prove every y in 0..encoding.screen.first.rows.size {
+    changed_entries(
+      palette_after(encoding.screen.first, y),
+      palette_after(encoding.screen.first, y + 1),
+    ) <= change_limit
   } by {
-    display.changes_are_limited(encoding.frame, y)
+    display.changes_are_limited(encoding.screen.first, y)
   }
 
   encoding

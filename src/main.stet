@@ -189,8 +189,8 @@ fn decode(path: Path, preview: Path) {
   // All that's written is what the display shows for the file, and never over that file.
   claim before io.save(to, ppm, _) {
     to == preview and are_distinct(preview, path) and any io.read(from, _) returned bytes {
-      from == path and any frame_file.unpack(_) returned frame {
-        frame_file.holds_frame(bytes, frame) and ppm == picture.of_frame(frame).to_ppm()
+      from == path and any frame_file.unpack(_) returned screen {
+        frame_file.holds_animation(bytes, screen) and ppm == picture.of_animation(screen).to_ppm()
       }
     }
   }
@@ -199,11 +199,11 @@ fn decode(path: Path, preview: Path) {
   claim if succeeds { io.save returned _ }
 
   check_distinct(preview, path)
-  frame = frame_file.unpack(read_file(path)) catch frame_file.Damage(damage) {
+  screen = frame_file.unpack(read_file(path)) catch frame_file.Damage(damage) {
     fail bad_input("{path}: {damage.message}")
   }
 
-  save_file(preview, picture.of_frame(frame).to_ppm())
+  save_file(preview, picture.of_animation(screen).to_ppm())
 }
 
 fn main() -> u8 {

@@ -41,6 +41,40 @@ test "decode says what's wrong, and leaves its input alone" with scenarios {
   })
 }
 
+// Frames of 2 x 2 pixels, with one write. `later` is all that follows frame 0.
+fn write_frames(frame_count: u8, later: [u8]) {
+  palette = concat([[0, 0, 0x01, 0x23], [0; 28]])
+  rows: List<u8> = [0x24, 0x56, 0x04, 0x20, 0, 0x17, 0x70, 0x05, 0x30, 0]
+  write_file("frames.hac", concat(["HACF", [0, 2, 0, 2, 1, frame_count], palette, rows, later]))
+}
+
+// Each number is a pixel's levels, as 0xRGB.
+fn ppm_of(width: Int, pixels: [Int]) -> List<u8> {
+  samples =
+    pixels.flat_map(rgb => [rgb / 256, rgb / 16 % 16, rgb % 16].map(level => u8(17 * level)))
+  concat(["P6\n{width} {pixels.size / width}\n255\n", samples])
+}
+
+test "decode stacks the frames, and a row that one doesn't store is frame 0's" with scenarios {
+  with_tool(() => {
+    write_frames(3, [0, 1, 0, 0, 0x08, 0x10, 0, 0, 1, 0, 1, 0x54, 0x20, 0])
+    expect run_command("decode frames.hac -p out") == CommandResult {}
+    expect read_file_bytes("out") == ppm_of(
+      2,
+      [0x123, 0x456, 0x770, 0x370] + [0x456, 0x123, 0x770, 0x370] + [0x123, 0x456, 0x500, 0x456],
+    )
+  })
+}
+
+test "decode refuses a frame that stores a row twice" with scenarios {
+  with_tool(() => {
+    write_frames(2, [0, 2, 0, 1, 0x08, 0x10, 0, 0, 1, 0x08, 0x10, 0])
+    expect run_command("decode frames.hac -p out")
+      == failed(2, "frames.hac: a frame's row numbers have to rise, and lie inside the frame")
+    expect read_file_bytes("out") is none
+  })
+}
+
 test "encode writes bytes, and the preview that they decode to" with scenarios {
   with_tool(() => {
     expect run_command("encode art -o out -p preview")
