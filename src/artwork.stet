@@ -1,12 +1,38 @@
 // A picture, together with the marks that say which of its pixels are lettering.
+import ./animation { FrameCount }
 import ./color { Rgb }
 import ./display { Side }
 import ./picture { Picture }
 
 pub data Pixel { rgb: Rgb, is_lettering: Bool = false }
 
-pub data Artwork { width: Side, rows: List<List<Pixel>> }
-  where 1 <= rows.size <= 65535 and rows.all(row => row.size == width)
+// `rows` has all the frames, stacked from the top.
+pub data Artwork { width: Side, rows: List<List<Pixel>>, frame_count: FrameCount = 1 }
+  where 1 <= rows.size <= 65535
+    and rows.all(row => row.size == width)
+    and rows.size % frame_count == 0
+
+// The height of one frame.
+pub fn Artwork.height(self) -> Size {
+  claim 1 <= result <= 65535 and @frame_count * result == @rows.size
+
+  @rows.size / @frame_count
+}
+
+pub fn Artwork.row(self, frame: Int, y: Int) -> [Pixel] {
+  require 0 <= frame < @frame_count, 0 <= y < @height()
+  claim result.size == @width
+
+  @rows[frame * @height() + y]
+}
+
+// Returns none if the rows can't be shared equally among the frames.
+pub fn in_frames(take art: Artwork, frame_count: FrameCount) -> Artwork? {
+  claim (result is not none) == (art.rows.size % frame_count == 0)
+
+  if art.rows.size % frame_count != 0 { return none }
+  Artwork { ..art, frame_count }
+}
 
 // Any pixel that isn't black in the mask is lettering. Returns none if the mask is another size.
 pub fn marked(source: Picture, mask: Picture) -> Artwork? {
@@ -57,4 +83,13 @@ test "even a faint mark counts, and a mask has to be the picture's size" {
   art = marked(source, Picture { width: 2, rows: [[[0, 0, 0], [0, 0, 1]]] })
   expect art?.rows == [[Pixel { rgb: [1, 2, 3] }, Pixel { rgb: [4, 5, 6], is_lettering: true }]]
   expect marked(source, Picture { width: 1, rows: [[[0, 0, 0]], [[0, 0, 0]]] }) is none
+}
+
+test "frames are of equal height, and are stacked from the top" {
+  art = unmarked(Picture { width: 1, rows: List.filled_by(6, y => List.filled(1, [u8(y); 3])) })
+  framed = in_frames(art, 3) else panic("3 divides 6")
+  expect framed.height() == 2
+    and framed.row(2, 1) == art.rows[5]
+    and framed.row(1, 0) == art.rows[2]
+  expect in_frames(art, each(4, 12)) is none
 }

@@ -20,3 +20,10 @@ test "lettering isn't dithered" (rgb: color.Rgb) {
   art = flat(Pixel { rgb, is_lettering: true })
   expect apply(art) == art
 }
+
+test "every frame gets the pattern that it would have alone" {
+  rows = List.filled(each(1..6), List.filled(4, Pixel { rgb: [100; 3] }))
+  alone = apply(Artwork { width: 4, rows }).rows
+  expect apply(Artwork { width: 4, rows: rows + rows + rows, frame_count: 3 }).rows
+    == alone + alone + alone
+}
