@@ -115,7 +115,7 @@ fn fit(art: Artwork, reserved: [List<Color>], change_limit: ChangeLimit) -> Fram
   frame = Frame { width: art.width, change_limit, palette: palettes[0], rows }
   prove every y in 0..art.rows.size { palette_after(frame, y + 1) == palettes[y] }
   prove every y, row in art.rows { serves(palettes[y], row) } by {
-    lettering.more_colors_still_serve(reserved[y], palettes[y], row)
+    lettering.more_colors_still_serve(reserved[y], palettes[y], art, y)
   }
 
   frame
@@ -156,7 +156,9 @@ spec fn has_least_error(frame: Frame, art: Artwork) -> Bool {
 }
 
 spec fn has_own_entries(frame: Frame, art: Artwork) -> Bool {
-  every y, row in art.rows { lettering.has_own_entries(palette_after(frame, y + 1), row) }
+  every y in 0..art.height() {
+    lettering.has_own_entries(palette_after(frame, y + 1), art, y)
+  }
 }
 
 spec fn has_exact_lettering(preview: Picture, art: Artwork) -> Bool {

@@ -2,7 +2,8 @@
 //
 // Three codes can reach any color from any other, so most lettering needs nothing of the palette:
 // the pixels before it can make way. It only needs an entry where it comes too soon after other
-// lettering, or after the black that the row starts from.
+// lettering, or after the black that the row starts from. The frames share their palettes, so a row
+// needs all that it needs in any frame.
 must not panic
 
 part proofs/lettering, proofs/refusals
@@ -15,7 +16,7 @@ import ./display {
 }
 
 pub type Refusal =
-  | between_levels(x: Int, y: Int, rgb: Rgb)
+  | between_levels(x: Int, y: Int, frame: Int?, rgb: Rgb)  // no frame is named if there's only one
   | too_many_colors(y: Int, count: Int)
   | too_few_changes(y: Int)
   | not_found(y: Int)  // the case in NOTES.md, which some other palettes might show
@@ -23,8 +24,9 @@ pub type Refusal =
 pub Refusal is Shown {
   fn text(self) -> Text {
     match self {
-      :between_levels(x, y, rgb) => "the lettering at column {x}, row {y} is {hex(rgb)}, "
-        + "and the nearest color that the display has is {hex(to_rgb(nearest(rgb)))}"
+      :between_levels(x, y, frame, rgb) => "the lettering at column {x}, row {y}"
+        + (if frame is some(number) { " of frame {number}" } else { "" })
+        + " is {hex(rgb)}, and the nearest color that the display has is {hex(to_rgb(nearest(rgb)))}"
       :too_many_colors(y, count) => "the lettering in row {y} calls for {count} palette colors, "
         + "and there are only {palette_size} entries"
       :too_few_changes(y) => "the lettering from row {y} down calls for new palette colors "
@@ -41,11 +43,11 @@ fn hex(rgb: Rgb) -> Text { "#{rgb[0].hex(2)}{rgb[1].hex(2)}{rgb[2].hex(2)}" }
 // than `change_limit` that the row above lacks.
 pub fn reserve(art: Artwork, change_limit: ChangeLimit) -> List<List<Color>> fails Refusal {
   claim if succeeds {
-    result.size == art.rows.size and keeps_limits(result, palette_size, change_limit)
+    result.size == art.height() and keeps_limits(result, palette_size, change_limit)
   }
 
   claim if succeeds {
-    every y, row in art.rows { serves(result[y], row) }
+    every y, colors in result { serves_frames(colors, art, y) }
   }
 
   claim every palettes: List<Palette> {
@@ -55,11 +57,10 @@ pub fn reserve(art: Artwork, change_limit: ChangeLimit) -> List<List<Color>> fai
   }
 
   var needs = List<Needs>()
-  for y, row in art.rows {
-    invariant needs.size == y
-      and every above in 0..y { are_needs_of(needs[above], art.rows[above]) }
+  for y in 0..art.height() {
+    invariant needs.size == y and every above in 0..y { are_shared_needs(needs[above], art, above) }
 
-    needs.push(needs_of(row, y))
+    needs.push(shared_needs(art, y))
   }
 
   // If even the exact needs can't be met, the display can't show the lettering.
@@ -67,13 +68,13 @@ pub fn reserve(art: Artwork, change_limit: ChangeLimit) -> List<List<Color>> fai
 
   // From here on, a failure may just be a poor choice of entries.
   var chosen = List<List<Color>>()
-  for y, row in art.rows {
+  for y in 0..art.height() {
     invariant chosen.size == y and every above in 0..y {
-      serves(chosen[above], art.rows[above]) and is_unavoidable(chosen[above], art.rows[above])
+      serves_frames(chosen[above], art, above) and is_unavoidable(chosen[above], art, above)
     }
 
     entries = choose_entries(needs[y])
-    proof chosen_entries_serve(needs[y], entries, row)
+    proof chosen_entries_serve(needs[y], entries, art, y)
     if entries.size > palette_size { fail :not_found(y) }
     chosen.push(entries)
   }
@@ -82,8 +83,8 @@ pub fn reserve(art: Artwork, change_limit: ChangeLimit) -> List<List<Color>> fai
     fail :not_found(y)
   }
 
-  prove every y, row in art.rows { serves(reserved[y], row) } by {
-    more_colors_still_serve(chosen[y], reserved[y], row)
+  prove every y, colors in reserved { serves_frames(colors, art, y) } by {
+    more_colors_still_serve(chosen[y], colors, art, y)
   }
 
   reserved
@@ -97,7 +98,27 @@ fn channels_apart(a: Color, b: Color) -> Int {
 // The second kind is for lettering that's one free pixel after other lettering.
 data Needs { exactly: List<Color>, nearly: List<Color> }
 
-fn needs_of(row: [Pixel], y: Int) -> Needs fails Refusal {
+// Returns what row y needs in all the frames together.
+fn shared_needs(art: Artwork, y: Int) -> Needs fails Refusal {
+  require 0 <= y < art.height()
+  claim if succeeds { are_shared_needs(result, art, y) }
+  claim every palette: Palette {
+    if serves_frames(palette, art, y) { succeeds }
+  }
+
+  var needed = Set<Color>(), needed_nearly = Set<Color>()
+  for frame in 0..art.frame_count {
+    own = needs_of(art.row(frame, y), y, if art.frame_count > 1 { frame } else { none })
+    needed.extend(own.exactly)
+    needed_nearly.extend(own.nearly)
+  }
+
+  proof exact_needs_fit(needed.keys(), art, y)
+  if needed.size > palette_size { fail :too_many_colors(y, needed.size) }
+  Needs { exactly: needed.keys(), nearly: needed_nearly.keys() }
+}
+
+fn needs_of(row: [Pixel], y: Int, frame: Int?) -> Needs fails Refusal {
   claim if succeeds { are_needs_of(result, row) }
   claim every palette: Palette {
     if serves(palette, row) { succeeds }
@@ -124,7 +145,7 @@ fn needs_of(row: [Pixel], y: Int) -> Needs fails Refusal {
 
     if not pixel.is_lettering { continue }
     exact = nearest(pixel.rgb)
-    if to_rgb(exact) != pixel.rgb { fail :between_levels(x, y, pixel.rgb) }
+    if to_rgb(exact) != pixel.rgb { fail :between_levels(x, y, frame, pixel.rgb) }
     codes = x - previous_x
     if channels_apart(previous, exact) > codes {
       if codes == 1 { needed.add(exact) } else { needed_nearly.add(exact) }
@@ -133,8 +154,6 @@ fn needs_of(row: [Pixel], y: Int) -> Needs fails Refusal {
     (previous, previous_x) = (exact, x)
   }
 
-  proof exact_needs_fit(needed.keys(), row)
-  if needed.size > palette_size { fail :too_many_colors(y, needed.size) }
   Needs { exactly: needed.keys(), nearly: needed_nearly.keys() }
 }
 
@@ -277,6 +296,11 @@ pub spec fn serves(stored: [Color], row: [Pixel]) -> Bool {
   }
 }
 
+// The same, for row y of every frame.
+pub spec fn serves_frames(stored: [Color], art: Artwork, y: Int) -> Bool {
+  0 <= y < art.height() and every frame in 0..art.frame_count { serves(stored, art.row(frame, y)) }
+}
+
 pub spec fn has_all(stored: [Color], colors: [Color]) -> Bool {
   every color in colors { stored.has(color) }
 }
@@ -304,24 +328,27 @@ spec fn fixed_color(row: [Pixel], x: Int) -> Color? {
   if x == -1 { black } else if is_marked(row, x) { nearest(row[x].rgb) } else { none }
 }
 
-// Whether each such pixel has an entry of its own color.
-pub spec fn has_own_entries(palette: Palette, row: [Pixel]) -> Bool {
-  every x, pixel in row {
-    if needs_near_entry(row, x) { palette.has(nearest(pixel.rgb)) }
+// Whether each such pixel in row y of every frame has an entry of its own color.
+pub spec fn has_own_entries(palette: Palette, art: Artwork, y: Int) -> Bool {
+  0 <= y < art.height() and every frame in 0..art.frame_count {
+    every x, pixel in art.row(frame, y) {
+      if needs_near_entry(art.row(frame, y), x) { palette.has(nearest(pixel.rgb)) }
+    }
   }
 }
 
 pub spec fn all_have_own_entries(palettes: [Palette], art: Artwork) -> Bool {
-  palettes.size == art.rows.size and every y, row in art.rows { has_own_entries(palettes[y], row) }
+  palettes.size == art.height()
+    and every y, palette in palettes { has_own_entries(palette, art, y) }
 }
 
-spec fn serves_directly(palette: Palette, row: [Pixel]) -> Bool {
-  serves(palette, row) and has_own_entries(palette, row)
+spec fn serves_directly(palette: Palette, art: Artwork, y: Int) -> Bool {
+  serves_frames(palette, art, y) and has_own_entries(palette, art, y)
 }
 
 pub spec fn would_do(palettes: [Palette], art: Artwork, change_limit: Int) -> Bool {
-  palettes.size == art.rows.size
-    and (every y, row in art.rows { serves(palettes[y], row) })
+  palettes.size == art.height()
+    and (every y, palette in palettes { serves_frames(palette, art, y) })
     and every y in 1..palettes.size {
       changed_entries(palettes[y - 1], palettes[y]) <= change_limit
     }

@@ -1,10 +1,25 @@
 import ./color { Level }
+import ./display { Side }
 
 const free = Pixel { rgb: [1, 2, 3] }
 
 fn letter(shown: Color) -> Pixel { Pixel { rgb: to_rgb(shown), is_lettering: true } }
 fn gray(level: Int) -> Color { [Level(level); 3] }
-fn colors_needed(row: [Pixel], y: Int) -> List<Color> { choose_entries(needs_of(row, y)) }
+
+// Each frame has its row at y, below some free ones.
+fn frames_of(rows: [List<Pixel>], y: Int) -> Artwork {
+  Artwork {
+    width: Side(rows[0].size),
+    rows: rows.flat_map(row => List.filled(y, List.filled(row.size, free)) + [row]),
+    frame_count: rows.size,
+  }
+}
+
+fn colors_shared(rows: [List<Pixel>], y: Int) -> List<Color> {
+  choose_entries(shared_needs(frames_of(rows, y), y))
+}
+
+fn colors_needed(row: [Pixel], y: Int) -> List<Color> { colors_shared([copy row], y) }
 
 test "lettering needs an entry only if there's no time to change its channels" {
   white = letter(gray(15))
@@ -22,7 +37,7 @@ test "after one free pixel, an entry that's a channel off will do" {
 
 test "lettering that's between levels is refused, however slightly" {
   row = [free, Pixel { rgb: [0x11, 0x22, 0x34], is_lettering: true }]
-  expect colors_needed(row, 7) fails :between_levels(1, 7, [0x11, 0x22, 0x34])
+  expect colors_needed(row, 7) fails :between_levels(1, 7, none, [0x11, 0x22, 0x34])
 }
 
 test "a row can need 16 colors, but not 17" {
@@ -30,6 +45,28 @@ test "a row can need 16 colors, but not 17" {
   expect colors_needed(row, 0).size == 16
   row.push(letter([1, 2, 3]))
   expect colors_needed(row, 5) fails :too_many_colors(5, 17)
+}
+
+test "a row needs the colors of every frame, and each frame starts from black" {
+  white = letter(gray(15))
+  expect colors_shared([[white, white], [letter(black), letter(gray(3))], [white, free]], 0)
+    == [gray(15), gray(3)]
+
+  // The first frame shares an entry that only the second needs.
+  expect colors_shared([[free, letter([15, 15, 3])], [white, free]], 0) == [gray(15)]
+}
+
+test "a refusal counts all the frames' colors, even if the first has too many" {
+  rows = [1, 2].map(
+    blue => List.filled_by(16, x => letter(gray(15 - x))) + [letter([1, 3, Level(blue)])]
+  )
+  expect colors_shared(rows, 2) fails :too_many_colors(2, 18)
+}
+
+test "a color between levels is named by its frame, and its row in that frame" {
+  odd = Pixel { rgb: [0x20, 0, 0], is_lettering: true }
+  expect colors_shared([[free, odd], [free, free]], 3) fails :between_levels(1, 3, some(0), _)
+  expect colors_shared([[free, free], [odd, free]], 3) fails :between_levels(0, 3, some(1), _)
 }
 
 test "colors are loaded early for a row that needs more than it can change" {

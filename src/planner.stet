@@ -30,13 +30,13 @@ data Edge {
 // Returns a palette for each row, which differs from the one above in at most `change_limit`
 // entries, and holds the colors that `lettering.reserve` gave for that row.
 pub fn plan(art: Artwork, reserved: [List<Color>], change_limit: ChangeLimit) -> List<Palette> {
-  require reserved.size == art.rows.size
+  require reserved.size == art.height()
   proved require keeps_limits(reserved, palette_size, change_limit)
   claim result.size == reserved.size
     and every y, palette in result { has_all(palette, reserved[y]) }
   claim every y in 1..result.size { changed_entries(result[y - 1], result[y]) <= change_limit }
 
-  edges = parallel.map(art.rows, row => edges_in(row))
+  edges = parallel.filled_by(art.height(), y => edges_in(art, y))
   var palettes = List<Palette>(), palette = black_palette
   for y in 0..edges.size {
     invariant palettes.size == y and (y == 0 or palettes[y - 1] == palette)
@@ -58,17 +58,23 @@ pub fn plan(art: Artwork, reserved: [List<Color>], change_limit: ChangeLimit) ->
   palettes
 }
 
-fn edges_in(row: [Pixel]) -> List<Edge> {
-  var edges = List<Edge>(), left = black
-  for pixel in row {
-    here = nearest(pixel.rgb)
-    gaps = channel_gaps(left, here)
+// The frames share their palettes, so this lists the edges in row y of them all.
+fn edges_in(art: Artwork, y: Int) -> List<Edge> {
+  require 0 <= y < art.height()
 
-    // One channel changes on time, and the two that matter least are each wrong for a pixel.
-    fringe = gaps.sum() - max(gaps[0], max(gaps[1], gaps[2]))
-    weight = if pixel.is_lettering { lettering_weight } else { 1.0 }
-    if fringe > 0.0 { edges.push(Edge { color: here, fringe, weight }) }
-    left = here
+  var edges = List<Edge>()
+  for frame in 0..art.frame_count {
+    var left = black
+    for pixel in art.row(frame, y) {
+      here = nearest(pixel.rgb)
+      gaps = channel_gaps(left, here)
+
+      // One channel changes on time, and the two that matter least are each wrong for a pixel.
+      fringe = gaps.sum() - max(gaps[0], max(gaps[1], gaps[2]))
+      weight = if pixel.is_lettering { lettering_weight } else { 1.0 }
+      if fringe > 0.0 { edges.push(Edge { color: here, fringe, weight }) }
+      left = here
+    }
   }
 
   edges

@@ -61,3 +61,11 @@ test "a reserved color takes a change and an entry that the artwork would rather
   palettes = plan(art_of([row, row, row]), [[], [[1, 1, 1]], []], 1)
   expect palettes.map(palette => palette.has([1, 1, 1])) == [false, true, false]
 }
+
+test "a palette serves the edges of every frame" {
+  inks = List.filled_by(16, distinct_color)
+  rows = inks.chunks(4).list().flat_map(part => [List.filled(4, black), copy part])
+  art = Artwork { ..art_of(rows), frame_count: 4 }
+  palettes = plan(art, [[], []], each(0, 3))
+  expect palettes.size == 2 and inks.all(wanted => palettes[1].has(wanted))
+}

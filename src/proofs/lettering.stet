@@ -11,10 +11,10 @@ pub proof fn exact_lettering_is_served(row: [Pixel], codes: [Code], palette: Pal
   }
 }
 
-pub proof fn more_colors_still_serve(colors: [Color], stored: [Color], row: [Pixel]) {
-  require serves(colors, row), has_all(stored, colors)
+pub proof fn more_colors_still_serve(colors: [Color], stored: [Color], art: Artwork, y: Int) {
+  require serves_frames(colors, art, y), has_all(stored, colors)
 
-  claim serves(stored, row)
+  claim serves_frames(stored, art, y)
 }
 
 spec fn needs_own_entry(row: [Pixel], x: Int) -> Bool {

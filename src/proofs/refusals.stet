@@ -10,20 +10,36 @@ spec fn is_needed_nearly(row: [Pixel], ink: Color) -> Bool {
   any x in 0..row.size { nearest(row[x].rgb) == ink and needs_near_entry(row, x) }
 }
 
-spec fn are_needs_of(needs: Needs, row: [Pixel]) -> Bool {
-  needs.exactly.all_distinct(color => color)
-    and (every palette: Palette {
-      if serves(palette, row) { has_all(palette, needs.exactly) }
-    })
-    and (every ink in needs.nearly { is_needed_nearly(row, ink) })
-    and every x in 0..row.size {
-      if is_marked(row, x) {
-        ink = nearest(row[x].rgb)
-        to_rgb(ink) == row[x].rgb
-          and (not needs_own_entry(row, x) or needs.exactly.has(ink))
-          and (not needs_near_entry(row, x) or needs.nearly.has(ink))
-      }
+// Whether the needs have all that the row calls for.
+spec fn covers(exactly: [Color], nearly: [Color], row: [Pixel]) -> Bool {
+  every x in 0..row.size {
+    if is_marked(row, x) {
+      ink = nearest(row[x].rgb)
+      to_rgb(ink) == row[x].rgb
+        and (not needs_own_entry(row, x) or exactly.has(ink))
+        and (not needs_near_entry(row, x) or nearly.has(ink))
     }
+  }
+}
+
+spec fn are_needs_of(needs: Needs, row: [Pixel]) -> Bool {
+  (every palette: Palette {
+    if serves(palette, row) { has_all(palette, needs.exactly) }
+  })
+    and (every ink in needs.nearly { is_needed_nearly(row, ink) })
+    and covers(needs.exactly, needs.nearly, row)
+}
+
+spec fn are_shared_needs(needs: Needs, art: Artwork, y: Int) -> Bool {
+  0 <= y < art.height()
+    and needs.exactly.all_distinct(color => color)
+    and (every palette: Palette {
+      if serves_frames(palette, art, y) { has_all(palette, needs.exactly) }
+    })
+    and (every palette: Palette {
+      if has_own_entries(palette, art, y) { has_all(palette, needs.nearly) }
+    })
+    and every frame in 0..art.frame_count { covers(needs.exactly, needs.nearly, art.row(frame, y)) }
 }
 
 spec fn are_entries_for(entries: [Color], needs: Needs) -> Bool {
@@ -35,32 +51,37 @@ spec fn are_entries_for(entries: [Color], needs: Needs) -> Bool {
     }
 }
 
-spec fn is_unavoidable(colors: [Color], row: [Pixel]) -> Bool {
+spec fn is_unavoidable(colors: [Color], art: Artwork, y: Int) -> Bool {
   colors.all_distinct(color => color) and every palette: Palette {
-    if serves_directly(palette, row) { has_all(palette, colors) }
+    if serves_directly(palette, art, y) { has_all(palette, colors) }
   }
 }
 
-proof fn exact_needs_fit(colors: [Color], row: [Pixel]) {
-  require colors.all_distinct(color => color), every ink in colors { is_needed_exactly(row, ink) }
+proof fn exact_needs_fit(colors: [Color], art: Artwork, y: Int) {
+  require colors.all_distinct(color => color)
+  require every palette: Palette {
+    if serves_frames(palette, art, y) { has_all(palette, colors) }
+  }
 
   claim every palette: Palette {
-    if serves(palette, row) { has_all(palette, colors) and colors.size <= palette_size }
+    if serves_frames(palette, art, y) { colors.size <= palette_size }
   } by {
     pigeonhole(colors, color => color, palette[..])
   }
 }
 
-proof fn chosen_entries_serve(needs: Needs, entries: [Color], row: [Pixel]) {
-  require are_needs_of(needs, row), are_entries_for(entries, needs)
+proof fn chosen_entries_serve(needs: Needs, entries: [Color], art: Artwork, y: Int) {
+  require are_shared_needs(needs, art, y), are_entries_for(entries, needs)
 
-  claim serves(entries, row) and is_unavoidable(entries, row)
+  claim serves_frames(entries, art, y) and is_unavoidable(entries, art, y)
   claim every palette: Palette {
-    if serves_directly(palette, row) { entries.size <= palette_size }
+    if serves_directly(palette, art, y) { entries.size <= palette_size }
   }
 
   prove every palette: Palette {
-    if serves_directly(palette, row) { has_all(palette, entries) and entries.size <= palette_size }
+    if serves_directly(palette, art, y) {
+      has_all(palette, entries) and entries.size <= palette_size
+    }
   } by {
     pigeonhole(entries, color => color, palette[..])
   }
