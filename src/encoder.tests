@@ -186,3 +186,64 @@ test "the case in NOTES.md: an entry is shared within a row, but not between row
   expect encode(apart, 0) fails lettering.Refusal.not_found(0)
   expect_exact_lettering(apart, encode(apart, 1).preview)
 }
+
+// Four frames, each with a few pixels of its own. The third has some of the second's rows.
+fn random_frames(edit rng: random.Rng) -> Artwork {
+  inks = List.filled_by(16, _ => Pixel { rgb: to_rgb(random_color(edit rng)), is_lettering: true })
+  density = rng.float()
+  pool = List.filled_by(64, i => if rng.chance(density) { inks[i % 16] } else { noise(edit rng) })
+  backdrop = List.filled_by(5, _ => List.filled_by(24, _ => pool[rng.below(64)]))
+  var frames = List.filled(4, backdrop)
+  for edit frame in frames {
+    for _ in 0..rng.below(6) { frame[rng.below(5)][rng.below(24)] = pool[rng.below(64)] }
+  }
+
+  for y in 0..3 { frames[2][y] = frames[1][y] }
+  Artwork { width: 24, rows: frames.flatten(), frame_count: 4 }
+}
+
+test "frames keep their lettering and don't flicker, and only changed rows are stored" (
+  change_limit: ChangeLimit,
+  dithers: Bool,
+  seed: u32,
+) {
+  var rng = random.new(seed)
+  art = random_frames(edit rng)
+  encoding = encode(art, change_limit, dithers)
+  expect_exact_lettering(art, encoding.preview)
+  for y in 0..5 {
+    supplied = List.filled_by(4, frame => art.rows[5 * frame + y])
+    shown = List.filled_by(4, frame => encoding.preview.rows[5 * frame + y])
+    for frame in 1..4 {
+      is_stored = encoding.screen.later[frame - 1].any(patch => patch.y == y)
+      expect is_stored == (supplied[frame] != supplied[0])
+      for other in 0..frame {
+        if supplied[frame] == supplied[other] { expect shown[frame] == shown[other] }
+      }
+    }
+
+    for x in 0..24 {
+      (left, right) = (max(x - 2, 0), min(x + 3, 24))
+      if supplied.all(row => row[left..right] == supplied[0][left..right]) {
+        expect shown.all(row => row[x] == shown[0][x])
+      }
+    }
+  }
+}
+
+// The dither takes the first pixel's red to 0 in both frames.
+test "a row is stored if it was supplied differently, even if the dither hides that" {
+  rows = [1, 2].map(red => List.filled(1, Pixel { rgb: [u8(red), 0, 0] }))
+  encoding = encode(Artwork { width: 1, rows, frame_count: 2 }, 3, dithers: true)
+  expect encoding.screen.later == [[Patch { y: 0, codes: encoding.screen.first.rows[0].codes }]]
+}
+
+// The palette is all black, so white takes three codes.
+test "the two pixels before lettering that blinks make way for it, and no others" {
+  dark = List.filled(7, Pixel { rgb: [0; 3] })
+  var lit = dark
+  lit[4] = Pixel { rgb: [255; 3], is_lettering: true }
+  still = motion.still_pixels(Artwork { width: 7, rows: [dark, lit], frame_count: 2 }, 0)
+  expect show_row(later_codes(lit, still, [0; 7], black_palette), black_palette)
+    == [black, black, [0, 0, 15], [15, 0, 15], [15, 15, 15], black, black]
+}

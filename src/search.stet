@@ -343,7 +343,7 @@ spec fn pixel_error(wanted: Rgb, shown: Color) -> Int {
   3 * red * red + 4 * green * green + 2 * blue * blue
 }
 
-spec fn row_error(pixels: [Pixel], codes: [Code], palette: Palette) -> Int {
+pub spec fn row_error(pixels: [Pixel], codes: [Code], palette: Palette) -> Int {
   range_list(0, pixels.size).sum(x => pixel_error(pixels[x].rgb, color_at(codes, palette, x)))
 }
 
