@@ -4,6 +4,7 @@ must not panic
 import cli
 import io
 import system
+import ./animation { FrameCount }
 import ./artwork { Artwork, has_colors_of, has_marks_of, has_no_marks }
 import ./display { ChangeLimit }
 import ./encoder { Encoding }
@@ -22,6 +23,7 @@ data Encode {
   preview: cli.File,         // where to write what the display will show, as a PPM
   lettering: cli.File?,      // a PGM or PPM in which any pixel that isn't black marks lettering
   changes: ChangeLimit = 3,  // how many palette entries can change between rows
+  frames: FrameCount = 1,    // how many frames the artwork and its mask hold, stacked from the top
   dither: Bool,              // smooth the bands in gradients with a fine pattern
 }
 
@@ -35,7 +37,8 @@ Encode is cli.Cli {
   out as "-o --out FILE",
   preview as "-p --preview FILE",
   lettering as "-l --lettering MASK",
-  changes as "-c --changes N"
+  changes as "-c --changes N",
+  frames as "--frames F"
 }
 
 Decode is cli.Cli { preview as "-p --preview FILE" }
@@ -125,6 +128,7 @@ fn encode(art: Path, options: Encode) {
   claim encoder.encode.calls.size <= 1
   claim before encoder.encode(marked, change_limit, dithers) {
     is_as_supplied(marked, art, mask_path)
+      and marked.frame_count == options.frames
       and change_limit == options.changes
       and dithers == options.dither
   }
@@ -172,10 +176,12 @@ fn encode(art: Path, options: Encode) {
   }
 
   source = read_picture(art)
+  marked = artwork.in_frames(read_marks(source, mask), options.frames) else fail bad_input(
+    "{art}: its height of {source.rows.size} can't be split into {options.frames} equal frames"
+  )
+
   encoding = encoder.encode(
-    read_marks(source, mask),
-    options.changes,
-    options.dither,
+    marked, options.changes, options.dither,
   ) catch lettering.Refusal(refusal) {
     fail Failure { problem: :refused, message: "{art} is refused: {refusal}" }
   }

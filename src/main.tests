@@ -209,6 +209,7 @@ test "an option that's given twice is refused, so no mask is passed over" with s
     (name, again) = each(
       ("--lettering", "--lettering right"),
       ("--changes", "--changes 16"),
+      ("--frames", "--frames 1 --frames 1"),
       ("--out", "--out other"),
       ("--preview", "--preview other"),
     )
@@ -227,5 +228,81 @@ test "--dither mixes the two levels beside a shade" with scenarios {
     expect run_command("encode shade -o out -p mixed --dither").exit_code == 0
     expect read_file_bytes("plain") == concat([header, [17, 0, 0, 17, 0, 0]])
     expect read_file_bytes("mixed") == concat([header, [0, 0, 0, 17, 0, 0]])
+  })
+}
+
+fn write_marks(width: Int, marks: [u8]) {
+  write_file("mask", concat(["P5 {width} {marks.size / width} 255 ", marks]))
+}
+
+test "frames are encoded together, and decode draws the same preview" with scenarios {
+  with_tool(() => {
+    top = [0x100, 0x200, 0x300, 0x400]
+    stack = ppm_of(4, top + [0, 0, 0, 0] + top + [0, 0x777, 0x123, 0x120])
+    write_file("stack", stack)
+    write_marks(4, List.filled(12, u8(0)) + [0x77; 4])
+    expect run_command("encode stack --frames 2 -l mask -o out -p preview")
+      == CommandResult { stdout: "67 bytes, every pixel is exact\n" }
+    expect run_command("decode out -p decoded") == CommandResult {}
+    expect read_file_bytes("preview") == stack and read_file_bytes("decoded") == stack
+  })
+}
+
+// Frame 1 differs only in a mark, frame 2 in one sample, and frame 3 not at all.
+test "a later frame stores just its changed rows, and the report counts every frame"
+    with scenarios {
+  with_tool(() => {
+    reds: List<u8> = [0x11, 0x22, 0x20, 0x33, 0x33, 0x44, 0x44, 0x55, 0x55, 0]
+    var stack = reds + reds + reds + reds, marks = List.filled(40, u8(0))
+    (stack[24], marks[16]) = (0x40, 1)
+    write_file("stack", concat(["P6 5 8 255 ", stack.flat_map(red => [red, 0, 0])]))
+    write_marks(5, marks)
+    expect run_command("encode stack --frames 4 -l mask -c 1 -o out -p preview")
+      == CommandResult { stdout: "80 bytes, PSNR 53.87 dB, with fringes on 0 of 40 pixels\n" }
+  })
+}
+
+test "--frames is from 1 to 255, and has to divide the height" with scenarios {
+  with_tool(() => {
+    write_file("stack", ppm_of(1, [0x100, 0x200, 0x300]))
+    expect run_command("encode stack -o out -p preview --frames {each(-1, 0, 256)}")
+      == failed(2, "--frames must be 1 to 255 (see --help)")
+    frames = each(2, 6)
+    expect run_command("encode stack -o out -p preview --frames {frames}")
+      == failed(2, "stack: its height of 3 can't be split into {frames} equal frames")
+    expect read_file_bytes("out") is none and read_file_bytes("preview") is none
+  })
+}
+
+test "--frames 1 is the same as no option" with scenarios {
+  with_tool(() => {
+    expect run_command("encode art -o one -p preview --frames 1")
+      == run_command("encode art -o out -p preview")
+    expect read_file_bytes("one") is some(bytes) and bytes.starts_with("HAC6")
+    expect read_file_bytes("one") == read_file_bytes("out")
+  })
+}
+
+test "a refusal counts the colors of all frames, and rows from a frame's top" with scenarios {
+  with_tool(() => {
+    yellows = List.filled_by(7, n => 0x110 * (n + 1))
+    cyans = List.filled_by(7, n => 0x011 * (n + 1))
+    write_file("stack", ppm_of(9, yellows + [0x111, 0x222] + cyans + [0x333, 0x444]))
+    write_mask(9, 2)
+    expect run_command("encode stack --frames 2 -l mask -c 16 -o out -p preview") == failed(
+      1,
+      "stack is refused: the lettering in row 0 calls for 18 palette colors, "
+        + "and there are only 16 entries",
+    )
+
+    reds: List<u8> = [0x11, 0x11, 0x11, 0, 0, 0, 0x11, 0x11, 0x20, 0, 0, 0]
+    write_file("odd", concat(["P6 3 4 255 ", reds.flat_map(red => [red, 0, 0])]))
+    write_marks(3, [0, 0, 0x77, 0, 0, 0, 0, 0, 0x77, 0, 0, 0])
+    expect run_command("encode odd --frames 2 -l mask -o out -p preview") == failed(
+      1,
+      "odd is refused: the lettering at column 2, row 0 of frame 1 is #200000, "
+        + "and the nearest color that the display has is #220000",
+    )
+    expect read_file_bytes("out") is none and read_file_bytes("preview") is none
   })
 }
