@@ -16,12 +16,25 @@ for the whole screen, there would be fringes on 1445.
 |-|-|
 | `--lettering MASK` | A picture of the artwork's size. Where it isn't black, the artwork has to be shown exactly |
 | `--changes N` | How many palette entries the hardware can change between rows, from 0 to 16. It's 3 by default |
+| `--frames F` | How many frames of equal height the artwork and its mask hold, stacked from the top, from 1 to 255 |
 | `--dither` | Smooths the bands in gradients with a fine pattern. Lettering is left alone |
 
 Pictures are binary PPM or PGM files, with samples from 0 to 255. The exit code is 1 if the picture
 is refused because of its lettering, 2 for a bad option or input, and 3 if an output can't be written.
 
 On four cores, the demo at 1600 x 1200 takes 0.12 s, and 1920 x 1080 of pure noise takes 0.8 s.
+
+## Screens that blink
+The demo also draws tmp/blink.ppm and its mask. They stack two frames, with INSERT COIN and then
+without it.
+
+    tmp/hac encode tmp/blink.ppm --frames 2 --lettering tmp/blink.pgm --out tmp/blink.hac --preview tmp/preview.ppm
+    tmp/hac decode tmp/blink.hac --preview tmp/again.ppm
+
+`encode` prints `62472 bytes, PSNR 34.21 dB, with fringes on 18 of 153600 pixels`, and the preview
+stacks the frames as the artwork does. The frames share their palettes, and the second stores only the
+14 rows of INSERT COIN, so it adds 3,391 bytes. Nothing flickers: a pixel can only differ between frames
+if it's within two columns of one that you changed in its row.
 
 ## The display
 Red, green and blue each have 16 levels: 0x00, 0x11 and so on to 0xff. Lettering has to use those.
@@ -42,6 +55,20 @@ The display bytes are laid out like this, with the high byte of each number firs
 | 16 x 2 | The first palette, as `0x0RGB` |
 | N x 2, for each row | The row's writes, as `0xERGB` for entry E. A spare write changes nothing |
 | and then 3 for every 4 pixels | The row's codes, highest bit first, padded with zeros |
+
+Two frames or more are laid out like this:
+
+| Bytes | Contents |
+|-|-|
+| 4 | `HACF` |
+| 2, 2, 1 | The width, one frame's height, and N |
+| 1 | F, the number of frames, from 2 to 255. They have at most 65535 rows in all |
+| as above | The first palette, and frame 0's rows |
+| 2, for each later frame | How many rows it stores |
+| and then 2 for each of those, from the top | The row's number, and after it the row's padded codes |
+
+Every frame starts from the first palette, and makes frame 0's writes. A row that it doesn't store has
+frame 0's codes, so the frames can be shown in any order.
 
 ## What's proved, and what isn't
 **Proved,** for every input

@@ -1,4 +1,5 @@
 """Draws a title screen to try the encoder on: title.ppm, and its lettering mask title.pgm.
+blink.ppm and blink.pgm stack two frames of it, with INSERT COIN and then without.
 
 usage: python3 demo/draw_title.py FOLDER [SCALE]    (the picture is 320 x 240 times SCALE)
 """
@@ -74,7 +75,7 @@ def text_pixels(text, top, size):
                     yield left + 6 * size * number + x, top + y, number
 
 
-def lettering():
+def lettering(has_prompt):
     """Maps positions to colors, as levels from 0 to 15."""
     levels = {}
     title = list(text_pixels("SUN RACER", 20, 5))
@@ -85,16 +86,16 @@ def lettering():
         sky_blue, gold = (3 + row * 2 // 3, 9 + row // 3, 15), (15, row - 20, max(0, row - 26))
         levels[x, y] = sky_blue if row < 20 else gold
     rainbow = [(15, 15, 15), (15, 14, 2), (4, 15, 6), (15, 7, 2), (15, 8, 14)]
-    for x, y, number in text_pixels("INSERT COIN", 216, 2):
-        levels[x, y] = rainbow[number % len(rainbow)]
+    if has_prompt:
+        for x, y, number in text_pixels("INSERT COIN", 216, 2):
+            levels[x, y] = rainbow[number % len(rainbow)]
     return levels
 
 
-def main():
-    folder = Path(sys.argv[1])
-    scale = int(sys.argv[2]) if len(sys.argv) > 2 else 1
+def draw(scale, has_prompt):
+    """Returns the samples of one frame, and of its mask."""
     width, height = 320 * scale, 240 * scale
-    letters = lettering()
+    letters = lettering(has_prompt)
     rng = random.Random(1)
     stars = {(rng.randrange(width), rng.randrange(height // 4)) for _ in range(70 * scale)}
     art, mask = bytearray(), bytearray()
@@ -108,10 +109,19 @@ def main():
                 art.extend((225, 225, 255))
             else:
                 art.extend(round(sample) for sample in scene(x / scale, y / scale))
+    return art, mask
 
+
+def main():
+    folder = Path(sys.argv[1])
+    scale = int(sys.argv[2]) if len(sys.argv) > 2 else 1
+    lit, unlit = draw(scale, True), draw(scale, False)
     folder.mkdir(parents=True, exist_ok=True)
-    (folder / "title.ppm").write_bytes(b"P6\n%d %d\n255\n" % (width, height) + art)
-    (folder / "title.pgm").write_bytes(b"P5\n%d %d\n255\n" % (width, height) + mask)
+    for name, frames in [("title", [lit]), ("blink", [lit, unlit])]:
+        header = b"\n%d %d\n255\n" % (320 * scale, 240 * scale * len(frames))
+        arts, masks = zip(*frames)
+        (folder / f"{name}.ppm").write_bytes(b"P6" + header + b"".join(arts))
+        (folder / f"{name}.pgm").write_bytes(b"P5" + header + b"".join(masks))
 
 
 main()
