@@ -78,6 +78,24 @@ pub spec fn has_same_lettering(a: [Pixel], b: [Pixel]) -> Bool {
   }
 }
 
+// Whether `target` has the lettering of `art`, and any two of its frames are alike where those of
+// `art` are.
+pub spec fn can_stand_for(target: Artwork, art: Artwork) -> Bool {
+  target.width == art.width
+    and target.rows.size == art.rows.size
+    and target.frame_count == art.frame_count
+    and (every y, row in art.rows { has_same_lettering(target.rows[y], row) })
+    and every y in 0..art.height() {
+      every a in 0..art.frame_count {
+        every b in 0..art.frame_count {
+          every x in 0..art.width {
+            if art.row(a, y)[x] == art.row(b, y)[x] { target.row(a, y)[x] == target.row(b, y)[x] }
+          }
+        }
+      }
+    }
+}
+
 test "even a faint mark counts, and a mask has to be the picture's size" {
   source = Picture { width: 2, rows: [[[1, 2, 3], [4, 5, 6]]] }
   art = marked(source, Picture { width: 2, rows: [[[0, 0, 0], [0, 0, 1]]] })

@@ -4,8 +4,8 @@ must not panic
 part proofs/encoder
 
 import parallel
-import ./animation { Animation, Patch }
-import ./artwork { Artwork, Pixel, has_same_lettering }
+import ./animation { Animation, Patch, are_patches_for }
+import ./artwork { Artwork, Pixel, can_stand_for, has_same_lettering }
 import ./color { Color }
 import ./display {
   ChangeLimit, Code, Frame, Palette, Row, Write, changed_entries, color_at, palette_after,
@@ -14,7 +14,7 @@ import ./display {
 import ./dither
 import ./frame_file
 import ./lettering { is_exact, serves, serves_frames }
-import ./motion { is_still }
+import ./motion { are_best_later, can_be_pinned, is_still, stillness }
 import ./picture { Picture }
 import ./planner
 import ./search
@@ -86,24 +86,38 @@ pub fn encode(art: Artwork, change_limit: ChangeLimit, dithers: Bool = false) ->
 
   reserved = lettering.reserve(art, change_limit)
   target = if dithers { dither.apply(art) } else { art }
+  prove can_stand_for(target, art)
   palettes = planner.plan(target, reserved, change_limit)
+  proof planned_palettes_would_do(reserved, palettes, target, art, change_limit)
   first = fit_first(target, palettes, change_limit)
-  later = fit_later(art, target, first, palettes)
-  Encoding.of(Animation { first, later })
+  screen = Animation { first, later: fit_later(art, target, first, palettes) }
+  encoding = Encoding.of(screen)
+  proof {
+    every_row_is_best(screen, art, target)
+    same_rows_have_same_codes(screen, art)
+    preview_has_the_lettering(screen, encoding.preview, art, target)
+    preview_has_no_flicker(screen, encoding.preview, art, target)
+  }
+
+  proof frame_keeps_its_limit(screen.first)
+  encoding
 }
 
 fn fit_first(target: Artwork, palettes: [Palette], change_limit: ChangeLimit) -> Frame {
   require palettes.size == target.height()
   proved require lettering.would_do(palettes, target, change_limit)
-  claim result.change_limit == change_limit and result.width == target.width
-  claim result.rows.size == palettes.size
+  claim result.change_limit == change_limit and is_best_first(result, target)
+  claim every y, palette in palettes { palette_after(result, y + 1) == palette }
 
   rows = parallel.filled_by(target.height(), y => Row {
     writes: writes_between(palettes[max(y - 1, 0)], palettes[y], change_limit),
     codes: search.best_codes(target.row(0, y), palettes[y]),
   })
 
-  Frame { width: target.width, change_limit, palette: palettes[0], rows }
+  frame = Frame { width: target.width, change_limit, palette: palettes[0], rows }
+  prove every y in 0..palettes.size { palette_after(frame, y + 1) == palettes[y] }
+  prove every y, palette in palettes { serves(palette, target.row(0, y)) }
+  frame
 }
 
 // What moves is judged by `art`, since the dither can make two colors the same in `target`.
@@ -113,22 +127,96 @@ fn fit_later(
   first: Frame,
   palettes: [Palette],
 ) -> List<List<Patch>> {
+  proved require can_patch(first, art, target, palettes)
+  claim result.size == art.frame_count - 1
+  claim every n, patches in result { are_best_patches(patches, first, art, target, n + 1) }
+  claim are_patched_alike(result, art)
+
   if art.frame_count == 1 { return [] }
 
   still = parallel.filled_by(art.height(), y => motion.still_pixels(art, y))
-  parallel.filled_by(
+  later = parallel.filled_by(
     art.frame_count - 1,
-    n => parallel.map(motion.changed_rows(art, n + 1), y => Patch {
-      y,
-      codes: later_codes(target.row(n + 1, y), still[y], first.rows[y].codes, palettes[y]),
-    }),
+    n => patches_for(art, target, n + 1, first, palettes, still),
   )
+  prove every n, patches in later {
+    every patch in patches {
+      patch.codes == later_codes(
+        target.row(n + 1, patch.y),
+        still[patch.y],
+        first.rows[patch.y].codes,
+        palettes[patch.y],
+      )
+    }
+  }
+
+  prove every y in 0..art.height() {
+    every a in 0..art.frame_count {
+      every b in 0..art.frame_count {
+        if art.row(a, y) == art.row(b, y) { target.row(a, y) == target.row(b, y) }
+      }
+    }
+  }
+
+  later
+}
+
+fn patches_for(
+  art: Artwork,
+  target: Artwork,
+  frame: Int,
+  first: Frame,
+  palettes: [Palette],
+  still: [List<Bool>],
+) -> List<Patch> {
+  proved require 0 <= frame < art.frame_count, can_patch(first, art, target, palettes)
+  proved require still.size == art.height(), every y, row in still { row == stillness(art, y) }
+  claim are_best_patches(result, first, art, target, frame)
+  claim every patch in result {
+    patch.codes == later_codes(
+      target.row(frame, patch.y),
+      still[patch.y],
+      first.rows[patch.y].codes,
+      palettes[patch.y],
+    )
+  }
+
+  prove every y in 0..art.height() {
+    can_be_pinned(target.row(frame, y), still[y], first.rows[y].codes, palettes[y])
+  } by {
+    row_can_be_pinned(art, target, frame, y, first.rows[y].codes, palettes[y])
+  }
+
+  changed = motion.changed_rows(art, frame)
+  prove every y in changed { y < art.height() }
+  patches = parallel.map(changed, y => Patch {
+    y,
+    codes: later_codes(target.row(frame, y), still[y], first.rows[y].codes, palettes[y]),
+  })
+
+  prove every y in 0..art.height() {
+    (any patch in patches { patch.y == y }) == changed.has(u16(y))
+  }
+
+  patches
 }
 
 fn later_codes(row: [Pixel], still: [Bool], first_codes: [Code], palette: Palette) -> List<Code> {
   require still.size == row.size, first_codes.size == row.size
+  claim result.size == row.size
+  claim if can_be_pinned(row, still, first_codes, palette) {
+    are_best_later(row, still, result, first_codes, palette)
+  }
 
-  search.best_codes(motion.pinned(row, still, show_row(first_codes, palette)), palette)
+  shown = show_row(first_codes, palette)
+  prove every x in 0..shown.size { shown[x] == color_at(first_codes, palette, x) }
+  pins = motion.pinned(row, still, shown)
+  codes = search.best_codes(pins, palette)
+  proof if can_be_pinned(row, still, first_codes, palette) {
+    motion.best_for_pins_is_best(pins, row, still, first_codes, palette, codes)
+  }
+
+  codes
 }
 
 // Returns exactly `count` writes that turn one palette into the next.
@@ -177,29 +265,15 @@ spec fn has_least_error(screen: Animation, art: Artwork, target: Artwork) -> Boo
   has_shape_of(screen, target) and every y in 0..target.height() {
     (first_codes, palette) = (screen.codes(0, y), screen.palette(y))
     search.has_least_error(target.row(0, y), first_codes, palette)
-      and every frame in 1..target.frame_count {
-        row = target.row(frame, y)
-        every other: List<Code> {
-          if is_exact(row, other, palette) and keeps_still(art, y, other, first_codes, palette) {
-            search.row_error(row, screen.codes(frame, y), palette)
-              <= search.row_error(row, other, palette)
-          }
-        }
+      and every frame in 0..target.frame_count {
+        are_best_later(
+          target.row(frame, y),
+          stillness(art, y),
+          screen.codes(frame, y),
+          first_codes,
+          palette,
+        )
       }
-  }
-}
-
-spec fn keeps_still(
-  art: Artwork,
-  y: Int,
-  codes: [Code],
-  first_codes: [Code],
-  palette: Palette,
-) -> Bool {
-  every x in 0..art.width {
-    if is_still(art, y, x) {
-      color_at(codes, palette, x) == color_at(first_codes, palette, x)
-    }
   }
 }
 
@@ -208,10 +282,13 @@ spec fn has_own_entries(screen: Animation, art: Artwork) -> Bool {
 }
 
 spec fn stores_changed_rows(screen: Animation, art: Artwork) -> Bool {
-  has_shape_of(screen, art) and every n, patches in screen.later {
-    every y in 0..art.height() {
-      (any patch in patches { patch.y == y }) == (art.row(n + 1, y) != art.row(0, y))
-    }
+  has_shape_of(screen, art)
+    and every n, patches in screen.later { has_changed_rows(patches, art, n + 1) }
+}
+
+spec fn has_changed_rows(patches: [Patch], art: Artwork, frame: Int) -> Bool {
+  0 <= frame < art.frame_count and every y in 0..art.height() {
+    (any patch in patches { patch.y == y }) == (art.row(frame, y) != art.row(0, y))
   }
 }
 

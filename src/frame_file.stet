@@ -39,7 +39,22 @@ pub fn pack(screen: Animation) -> List<u8> {
   claim is_well_formed(result) and holds_animation(result, screen)
 
   var bytes = pack_first(screen.first, screen.frame_count())
-  for patches in screen.later { pack_patches(edit bytes, patches) }
+  spec start = bytes
+  spec width = screen.first.width
+  for n, patches in screen.later {
+    invariant start.is_prefix_of(bytes)
+      and bytes.size == later_end(start.size, width, screen.later[..n])
+    invariant holds_later(bytes, start.size, width, screen.later[..n])
+
+    spec before = bytes
+    pack_patches(edit bytes, patches, proof_only(screen.first))
+    proof one_more_is_held(before, bytes, start.size, width, screen.later, n)
+  }
+
+  proof {
+    first_is_still_held(start, bytes, screen.first, screen.frame_count())
+    held_frames_are_well_formed(bytes, start.size, screen.first, screen.later, 0)
+  }
 
   bytes
 }
@@ -97,13 +112,32 @@ fn pack_row(edit bytes: List<u8>, row: Row) {
   pack_codes(edit bytes, row.codes)
 }
 
-fn pack_patches(edit bytes: List<u8>, patches: [Patch]) {
-  require patches.size <= 65535
+fn pack_patches(edit bytes: List<u8>, patches: [Patch], first: ProofOnly<Frame>) {
+  spec start = old bytes.size
+  proved require are_patches_for(first, patches)
+  claim (old bytes).is_prefix_of(bytes)
+    and bytes.size == patch_start(start, first.width, patches.size)
+  claim holds_patches(bytes, start, first.width, patches)
 
+  prove every i, patch in patches { i <= patch.y }
+  prove patches.size == 0 or patches.size - 1 <= patches[patches.size - 1].y
   bytes.put_be16(u16(patches.size))
-  for patch in patches {
+  for done, patch in patches {
+    invariant (old bytes).is_prefix_of(bytes)
+      and bytes.size == patch_start(start, first.width, done)
+    invariant word_at(bytes, start) == patches.size
+    invariant every i in 0..done {
+      holds_patch(bytes, patch_start(start, first.width, i), patches[i])
+    }
+
+    spec before = bytes
     bytes.put_be16(patch.y)
     pack_codes(edit bytes, patch.codes)
+    prove every i in 0..done {
+      holds_patch(bytes, patch_start(start, first.width, i), patches[i])
+    } by {
+      patch_is_still_held(before, bytes, patch_start(start, first.width, i), patches[i])
+    }
   }
 }
 
@@ -129,7 +163,16 @@ pub fn unpack(bytes: [u8]) -> Animation fails Damage {
 
   var (first, frame_count, at) = unpack_first(bytes)
   var later = List<List<Patch>>()
-  for _ in 1..frame_count { later.push(unpack_patches(bytes, edit at, first)) }
+  for frame in 1..frame_count {
+    invariant later.size == frame - 1 and at == later_end(first_end(bytes), first.width, later)
+    invariant holds_later(bytes, first_end(bytes), first.width, later)
+    invariant is_well_formed(bytes)
+      == are_later_frames(bytes, at, frame_count - frame, first.width, first.rows.size)
+
+    later.push(unpack_patches(bytes, edit at, first))
+    proof one_more_is_held(bytes, bytes, first_end(bytes), first.width, later, frame - 1)
+  }
+
   if at < bytes.size { fail :trailing_bytes }
   Animation { first, later }
 }
@@ -188,7 +231,12 @@ fn unpack_row(bytes: [u8], start: Size, width: Side, change_limit: ChangeLimit) 
 
 // Reads one later frame, and moves `at` past it.
 fn unpack_patches(bytes: [u8], edit at: Size, first: Frame) -> List<Patch> fails Damage {
-  claim if succeeds { are_patches_for(first, result) }
+  claim succeeds == is_later_frame(bytes, old at, first.width, first.rows.size)
+  claim if succeeds {
+    are_patches_for(first, result) and holds_patches(bytes, old at, first.width, result)
+  }
+
+  claim if succeeds { at == patch_start(old at, first.width, result.size) }
 
   count = bytes.be16(at) else fail :cut_short
   stride = 2 + codes_size(first.width)
@@ -196,6 +244,11 @@ fn unpack_patches(bytes: [u8], edit at: Size, first: Frame) -> List<Patch> fails
 
   var patches = List<Patch>()
   for i in 0..count {
+    invariant patches.size == i and are_patches_for(first, patches)
+    invariant every j, patch in patches {
+      holds_patch(bytes, patch_start(at, first.width, j), patch)
+    }
+
     start = at + 2 + i * stride
     y = bytes.load_be16(start)
     if y >= first.rows.size or (i > 0 and y <= patches[i - 1].y) { fail :bad_row_number }
@@ -357,13 +410,17 @@ spec fn holds_first(bytes: [u8], frame: Frame, frame_count: Int) -> Bool {
   }
 }
 
+spec fn holds_patch(bytes: [u8], start: Int, patch: Patch) -> Bool {
+  0 <= start
+    and start + 2 <= bytes.size
+    and word_at(bytes, start) == patch.y
+    and holds_codes(bytes, start + 2, patch.codes)
+}
+
 spec fn holds_patches(bytes: [u8], start: Int, width: Int, patches: [Patch]) -> Bool {
   word_at(bytes, start) == patches.size
     and patch_start(start, width, patches.size) <= bytes.size
-    and every i, patch in patches {
-      word_at(bytes, patch_start(start, width, i)) == patch.y
-        and holds_codes(bytes, patch_start(start, width, i) + 2, patch.codes)
-    }
+    and every i, patch in patches { holds_patch(bytes, patch_start(start, width, i), patch) }
 }
 
 // Where these later frames end, if the first of them is at `start`.

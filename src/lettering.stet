@@ -108,6 +108,18 @@ fn shared_needs(art: Artwork, y: Int) -> Needs fails Refusal {
 
   var needed = Set<Color>(), needed_nearly = Set<Color>()
   for frame in 0..art.frame_count {
+    invariant every done in 0..frame {
+      covers(needed.keys(), needed_nearly.keys(), art.row(done, y))
+    }
+
+    invariant every palette: Palette {
+      if serves_frames(palette, art, y) { has_all(palette, needed.keys()) }
+    }
+
+    invariant every palette: Palette {
+      if has_own_entries(palette, art, y) { has_all(palette, needed_nearly.keys()) }
+    }
+
     own = needs_of(art.row(frame, y), y, if art.frame_count > 1 { frame } else { none })
     needed.extend(own.exactly)
     needed_nearly.extend(own.nearly)

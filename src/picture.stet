@@ -2,9 +2,11 @@
 // gray, at one byte a sample.
 must not panic
 
+part proofs/picture
+
 import ./animation { Animation, patched }
 import ./color { Rgb, to_rgb }
-import ./display { Frame, Side }
+import ./display { Frame, Side, color_at, palette_after }
 
 const whitespace = ascii_set_where(byte => byte == ' ' or 9 <= byte <= 13)
 const line_ends = ascii_set("\r\n")
@@ -37,7 +39,18 @@ pub fn of_animation(screen: Animation) -> Picture {
   claim is_preview_of(result, screen)
 
   var rows = of_frame(screen.first).rows
-  for patches in screen.later { rows.append(of_frame(patched(screen.first, patches)).rows) }
+  proof picture_shows_frame(screen, 0, screen.first, rows)
+  for n, patches in screen.later {
+    invariant are_frames_shown(rows, screen, n + 1)
+    invariant every row in rows { row.size == screen.first.width }
+
+    frame = patched(screen.first, patches)
+    shown = of_frame(frame).rows
+    proof picture_shows_frame(screen, n + 1, frame, shown)
+    proof one_more_is_shown(rows, shown, screen, n + 1)
+    rows.append(shown)
+  }
+
   Picture { width: screen.first.width, rows }
 }
 
@@ -130,17 +143,22 @@ fn read_number(bytes: [u8], edit at: Size) -> Int fails Damage {
   bytes[start..at].parse_digits(10) else fail :bad_header
 }
 
+// Whether the picture has what the display shows for each frame, stacked from the top.
 pub spec fn is_preview_of(preview: Picture, screen: Animation) -> Bool {
-  height = screen.first.rows.size
   preview.width == screen.first.width
-    and preview.rows.size == screen.frame_count() * height
-    and every frame in 0..screen.frame_count() {
-      every y in 0..height {
-        every x, rgb in preview.rows[frame * height + y] {
-          rgb == to_rgb(screen.color(frame, y, x))
-        }
-      }
-    }
+    and are_frames_shown(preview.rows, screen, screen.frame_count())
+}
+
+spec fn are_frames_shown(rows: [List<Rgb>], screen: Animation, count: Int) -> Bool {
+  height = screen.first.rows.size
+  rows.size == count * height and every frame in 0..count {
+    every y in 0..height { is_row_of(rows[frame * height + y], screen, frame, y) }
+  }
+}
+
+pub spec fn is_row_of(row: [Rgb], screen: Animation, frame: Int, y: Int) -> Bool {
+  row.size == screen.first.width
+    and every x, rgb in row { rgb == to_rgb(screen.color(frame, y, x)) }
 }
 
 // The rest of this file restates the format a byte at a time, for the claims.

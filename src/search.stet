@@ -335,7 +335,7 @@ fn follow(
 
 // The error that NOTES.md defines, for the claims.
 
-spec fn pixel_error(wanted: Rgb, shown: Color) -> Int {
+pub spec fn pixel_error(wanted: Rgb, shown: Color) -> Int {
   opaque
 
   (red, green, blue) =
