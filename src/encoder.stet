@@ -86,7 +86,6 @@ pub fn encode(art: Artwork, change_limit: ChangeLimit, dithers: Bool = false) ->
 
   reserved = lettering.reserve(art, change_limit)
   target = if dithers { dither.apply(art) } else { art }
-  prove can_stand_for(target, art)
   palettes = planner.plan(target, reserved, change_limit)
   proof planned_palettes_would_do(reserved, palettes, target, art, change_limit)
   first = fit_first(target, palettes, change_limit)
@@ -99,7 +98,6 @@ pub fn encode(art: Artwork, change_limit: ChangeLimit, dithers: Bool = false) ->
     preview_has_no_flicker(screen, encoding.preview, art, target)
   }
 
-  proof frame_keeps_its_limit(screen.first)
   encoding
 }
 

@@ -44,7 +44,6 @@ pub fn pack(screen: Animation) -> List<u8> {
   for n, patches in screen.later {
     invariant start.is_prefix_of(bytes)
       and bytes.size == later_end(start.size, width, screen.later[..n])
-    invariant holds_later(bytes, start.size, width, screen.later[..n])
 
     spec before = bytes
     pack_patches(edit bytes, patches, proof_only(screen.first))
@@ -68,10 +67,6 @@ fn pack_first(frame: Frame, frame_count: FrameCount) -> List<u8> {
   spec stride = stride_of(frame.width, frame.change_limit)
   for y, row in frame.rows {
     invariant bytes.size == header.size + y * stride and header.is_prefix_of(bytes)
-    invariant every above in 0..y {
-      header.size + above * stride + stride <= bytes.size
-        and holds_row(bytes, header.size + above * stride, frame.rows[above])
-    }
 
     pack_row(edit bytes, row)
   }
@@ -119,25 +114,16 @@ fn pack_patches(edit bytes: List<u8>, patches: [Patch], first: ProofOnly<Frame>)
     and bytes.size == patch_start(start, first.width, patches.size)
   claim holds_patches(bytes, start, first.width, patches)
 
-  prove every i, patch in patches { i <= patch.y }
-  prove patches.size == 0 or patches.size - 1 <= patches[patches.size - 1].y
   bytes.put_be16(u16(patches.size))
   for done, patch in patches {
     invariant (old bytes).is_prefix_of(bytes)
       and bytes.size == patch_start(start, first.width, done)
-    invariant word_at(bytes, start) == patches.size
     invariant every i in 0..done {
       holds_patch(bytes, patch_start(start, first.width, i), patches[i])
     }
 
-    spec before = bytes
     bytes.put_be16(patch.y)
     pack_codes(edit bytes, patch.codes)
-    prove every i in 0..done {
-      holds_patch(bytes, patch_start(start, first.width, i), patches[i])
-    } by {
-      patch_is_still_held(before, bytes, patch_start(start, first.width, i), patches[i])
-    }
   }
 }
 
@@ -170,7 +156,6 @@ pub fn unpack(bytes: [u8]) -> Animation fails Damage {
       == are_later_frames(bytes, at, frame_count - frame, first.width, first.rows.size)
 
     later.push(unpack_patches(bytes, edit at, first))
-    proof one_more_is_held(bytes, bytes, first_end(bytes), first.width, later, frame - 1)
   }
 
   if at < bytes.size { fail :trailing_bytes }

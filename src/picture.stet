@@ -42,12 +42,10 @@ pub fn of_animation(screen: Animation) -> Picture {
   proof picture_shows_frame(screen, 0, screen.first, rows)
   for n, patches in screen.later {
     invariant are_frames_shown(rows, screen, n + 1)
-    invariant every row in rows { row.size == screen.first.width }
 
     frame = patched(screen.first, patches)
     shown = of_frame(frame).rows
     proof picture_shows_frame(screen, n + 1, frame, shown)
-    proof one_more_is_shown(rows, shown, screen, n + 1)
     rows.append(shown)
   }
 

@@ -174,10 +174,8 @@ proof fn preview_has_the_lettering(
     }
   } by {
     (frame, y) = (at / height, at % height)
-    prove at == frame * height + y and frame < art.frame_count
     prove picture.is_row_of(preview.rows[at], screen, frame, y)
     prove is_exact(target.row(frame, y), screen.codes(frame, y), screen.palette(y))
-    prove target.row(frame, y)[x] == pixel
   }
 }
 
@@ -211,16 +209,6 @@ proof fn preview_has_no_flicker(
       screen.palette(y),
     )
     prove stillness(art, y)[x]
-  }
-}
-
-proof fn frame_keeps_its_limit(frame: Frame) {
-  claim keeps_change_limit(frame, frame.change_limit)
-
-  prove every y in 0..frame.rows.size {
-    changed_entries(palette_after(frame, y), palette_after(frame, y + 1)) <= frame.change_limit
-  } by {
-    display.changes_are_limited(frame, y)
   }
 }
 

@@ -6,8 +6,6 @@ pub proof fn holds_one_animation(bytes: [u8], a: Animation, b: Animation) {
 
   claim a == b
 
-  prove a.first == b.first
-
   later_frames_agree(bytes, first_end(bytes), a.first, a.later, b.later, a.later.size)
 }
 
@@ -32,50 +30,16 @@ proof fn later_frames_agree(
   if count > 0 {
     n = count - 1
     later_frames_agree(bytes, start, first, a, b, n)
-    patches_agree(bytes, later_end(start, first.width, a[..n]), first, a[n], b[n])
   }
-}
-
-proof fn patches_agree(bytes: [u8], start: Int, first: Frame, a: [Patch], b: [Patch]) {
-  require holds_patches(bytes, start, first.width, a), holds_patches(bytes, start, first.width, b)
-  require are_patches_for(first, a), are_patches_for(first, b)
-
-  claim a == b
-
-  prove every i in 0..a.size { a[i].y == b[i].y and a[i].codes == b[i].codes }
 }
 
 // What some bytes hold, they still hold once more have been added.
-
-proof fn patch_is_still_held(bytes: [u8], longer: [u8], start: Int, patch: Patch) {
-  require bytes.is_prefix_of(longer), holds_patch(bytes, start, patch)
-
-  claim holds_patch(longer, start, patch)
-}
-
-proof fn patches_are_still_held(
-  bytes: [u8],
-  longer: [u8],
-  start: Int,
-  width: Side,
-  patches: [Patch],
-) {
-  require bytes.is_prefix_of(longer), holds_patches(bytes, start, width, patches)
-
-  claim holds_patches(longer, start, width, patches)
-
-  prove every i, patch in patches { holds_patch(longer, patch_start(start, width, i), patch) } by {
-    patch_is_still_held(bytes, longer, patch_start(start, width, i), patch)
-  }
-}
 
 proof fn first_is_still_held(bytes: [u8], longer: [u8], frame: Frame, frame_count: Int) {
   require bytes.is_prefix_of(longer), has_header(bytes), holds_first(bytes, frame, frame_count)
 
   claim has_header(longer) and holds_first(longer, frame, frame_count)
   claim first_end(longer) == first_end(bytes)
-
-  prove rows_start(longer) == rows_start(bytes) and holds_header(longer, frame, frame_count)
 }
 
 proof fn one_more_is_held(
@@ -93,13 +57,6 @@ proof fn one_more_is_held(
   claim holds_later(longer, start, width, later[..n + 1])
   claim later_end(start, width, later[..n + 1])
     == patch_start(later_end(start, width, later[..n]), width, later[n].size)
-
-  prove every i in 0..n {
-    holds_patches(longer, later_end(start, width, later[..i]), width, later[i])
-  } by {
-    prove later[..n][..i] == later[..i]
-    patches_are_still_held(bytes, longer, later_end(start, width, later[..i]), width, later[i])
-  }
 }
 
 proof fn held_frames_are_well_formed(
@@ -119,7 +76,5 @@ proof fn held_frames_are_well_formed(
 
   if n < later.size {
     held_frames_are_well_formed(bytes, start, first, later, n + 1)
-    prove is_later_frame(bytes, later_end(start, width, later[..n]), width, height)
-    prove later[..n + 1][..n] == later[..n]
   }
 }

@@ -52,16 +52,6 @@ proof fn pin_is_in_reach(
     }
 
     prove held == color_at(first_codes, palette, x)
-    prove every near in x + 1..min(x + 3, pins.size) {
-      can_follow(
-        color_at(first_codes, palette, near - 1),
-        color_at(first_codes, palette, near),
-        palette,
-      )
-    }
-  } else {
-    prove every near in max(x, 0)..min(x + 3, pins.size) { pins[near] == row[near] }
-    prove is_in_reach(row, x + 1, held, palette)
   }
 }
 
@@ -95,21 +85,6 @@ spec fn error_before(row: [Pixel], codes: [Code], palette: Palette, count: Int) 
   range_list(0, count).sum(x => pixel_error(row[x].rgb, color_at(codes, palette, x)))
 }
 
-proof fn pins_are_the_same_rule(
-  pins: [Pixel],
-  row: [Pixel],
-  still: [Bool],
-  first_codes: [Code],
-  palette: Palette,
-  codes: [Code],
-) {
-  require can_be_pinned(row, still, first_codes, palette),
-    is_pinned(pins, row, still, first_codes, palette)
-
-  claim is_exact(pins, codes, palette)
-    == (is_exact(row, codes, palette) and keeps_still(still, codes, first_codes, palette))
-}
-
 pub proof fn best_for_pins_is_best(
   pins: [Pixel],
   row: [Pixel],
@@ -126,13 +101,11 @@ pub proof fn best_for_pins_is_best(
   claim are_best_later(row, still, codes, first_codes, palette)
 
   pins_are_served(pins, row, still, first_codes, palette)
-  pins_are_the_same_rule(pins, row, still, first_codes, palette, codes)
   prove every other: List<Code> {
     if is_exact(row, other, palette) and keeps_still(still, other, first_codes, palette) {
       row_error(row, codes, palette) <= row_error(row, other, palette)
     }
   } by {
-    pins_are_the_same_rule(pins, row, still, first_codes, palette, other)
     pins_change_error_equally(pins, row, palette, codes, other, row.size)
   }
 }

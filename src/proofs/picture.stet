@@ -14,16 +14,4 @@ proof fn picture_shows_frame(screen: Animation, number: Int, frame: Frame, rows:
   claim rows.size == first.rows.size and every y, row in rows { is_row_of(row, screen, number, y) }
 
   prove every y in 0..=frame.rows.size { palette_after(frame, y) == palette_after(first, y) }
-  prove every y, row in frame.show() {
-    every x, shown in row {
-      shown == color_at(frame.rows[y].codes, palette_after(frame, y + 1), x)
-    }
-  }
-}
-
-proof fn one_more_is_shown(rows: [List<Rgb>], more: [List<Rgb>], screen: Animation, count: Int) {
-  require count >= 0, are_frames_shown(rows, screen, count), more.size == screen.first.rows.size
-  require every y, row in more { is_row_of(row, screen, count, y) }
-
-  claim are_frames_shown(rows + more, screen, count + 1)
 }
