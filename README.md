@@ -45,7 +45,7 @@ The palette has 16 entries. Each row starts from black, and has a code for each 
 | `00eeee` | palette entry e |
 | `01llll`, `10llll`, `11llll` | the previous pixel, with its red, green or blue set to level l |
 
-The display bytes are laid out like this, with the high byte of each number first:
+One frame's display bytes are laid out like this, with the high byte of each number first:
 
 | Bytes | Contents |
 |-|-|
@@ -72,20 +72,26 @@ frame 0's codes, so the frames can be shown in any order.
 
 ## What's proved, and what isn't
 **Proved,** for every input
-- **Lettering.** Every pixel that the mask's file marks has, in the preview, exactly the samples that
-  the artwork's file has there. Otherwise the picture is refused, and nothing is written.
+- **Lettering.** In every frame, every pixel that the mask's file marks has, in the preview, exactly the
+  samples that the artwork's file has there. Otherwise the picture is refused, and nothing is written.
+- **No flicker.** The preview has a still pixel in the same color in every frame. A pixel is still if
+  its color and its mark are the same in all frames, and so are those within two columns of it in its
+  row. Two frames with the same artwork and lettering in a row show that row alike.
 - **Changes.** The header has the limit that was asked for, and no row changes more palette entries
-  than that.
-- **The preview** is the PPM of what the display shows for the bytes, with each row starting from
-  black. That goes for `decode` too.
-- **Refusals.** If any display bytes with that limit show the lettering exactly, it isn't refused.
-  This leaves out the one case in NOTES.md: bytes in which a pixel of lettering comes one free pixel
-  after other lettering (or the row's start), differs from it in all three channels, and has no
-  palette entry of its own color. Those may be refused, but only with "no palettes were found".
-  Any other refusal means that the display can't show the lettering.
-- **Error.** Given a row's palette, no codes with exact lettering have less error than those that are
-  written. With `--dither`, that's the error from the dithered artwork. The search's 32-bit costs
-  equal the exact ones, however wide the row is.
+  than that. All frames make the same writes.
+- **The preview** is the PPM of what the display shows for each frame of the bytes, stacked from the
+  top, with each row starting from black. That goes for `decode` too.
+- **Frames.** The bytes have as many frames as were asked for. A later one stores exactly the rows whose
+  artwork or lettering differs from frame 0's.
+- **Refusals.** If any display bytes with that limit show every frame's lettering exactly, it isn't
+  refused, even if those bytes flicker. This leaves out the one case in NOTES.md: bytes in which a pixel
+  of lettering comes one free pixel after other lettering (or the row's start), differs from it in all
+  three channels, and has no palette entry of its own color. Those may be refused, but only with "no
+  palettes were found". Any other refusal means that the display can't show the lettering.
+- **Error.** Given a row's palette, no codes with exact lettering have less error than frame 0's. In a
+  later frame, none that also keep the still pixels have less than those that are written. With
+  `--dither`, that's the error from the dithered artwork, in which two frames are still alike wherever
+  they were. The search's 32-bit costs equal the exact ones, however wide the row is.
 - **Reading.** The two readers accept exactly the well-formed pictures and display bytes, and take each
   sample, write and code from the place that the format gives. The encoder's bytes are well formed.
 - **Writing.** `encode` empties the `--preview` file, saves the bytes to `--out`, and then saves their
@@ -99,14 +105,15 @@ frame 0's codes, so the frames can be shown in any order.
 **Where the proofs stop.** They rely on Stet's library for parsing the command line, reading and saving
 a file, telling whether two names are one file, and sharing rows among the cores. They don't cover
 another program, or a second run, changing the files during a run. The display and the formats are as
-the spec functions at the ends of display.stet, frame_file.stet and picture.stet describe them, and
-test/hardware.py compares the display with a second model. The lemmas are in src/proofs/.
+the spec functions at the ends of display.stet, animation.stet, frame_file.stet and picture.stet
+describe them, and test/hardware.py compares the display with a second model. The lemmas are in
+src/proofs/.
 
 **Only tested**
-- The palettes are good. They're planned from estimates, so they may not be the best.
+- The palettes are good, and serve every frame's artwork. They're planned from estimates, so they may not be the best.
 - In the case in NOTES.md, lettering shares an entry that its row already needs.
 - The dither's pattern, the zeros that pad a row, and the figures in the report.
-- The messages and exit codes, including which reason and which row a refusal names.
+- The messages and exit codes, including which reason, row, frame and count a refusal names.
 - A command succeeds when its files and lettering are sound.
 - An option that's given twice, such as a second mask, is refused.
 - Links to an input are recognized as that input.
