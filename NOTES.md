@@ -33,7 +33,7 @@ There are none.
 - `--frames` is from 1 to 255, and has to divide the height. Otherwise the exit code is 2, and nothing
   is written.
 - All frames share one first palette and one set of row writes. Every frame counts equally when
-  they're planned, so what's on screen for longer is served first.
+  they're planned, so an edge that's in two frames counts twice.
 - If the frames' lettering can't share the palettes, the picture is refused, counting the colors that
   all frames call for in a row.
 - Given the palettes, frame 0 has the least error. Each later frame has the least error that keeps its

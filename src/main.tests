@@ -306,3 +306,21 @@ test "a refusal counts the colors of all frames, and rows from a frame's top" wi
     expect read_file_bytes("out") is none and read_file_bytes("preview") is none
   })
 }
+
+// Frame 0 needs nine colors in row 2, and frame 1 needs nine others in row 3.
+test "frames that fit alone are refused if they can't share the changes" with scenarios {
+  with_tool(() => {
+    yellows = List.filled_by(9, n => 0x110 * (n + 1))
+    cyans = List.filled_by(9, n => 0x011 * (n + 1))
+    dark = List.filled(9, 0x001)
+    write_file("stack", ppm_of(9, dark + dark + yellows + dark + dark + dark + dark + cyans))
+    write_mask(9, 8)
+    expect run_command("encode stack --frames 2 -l mask -c 1 -o out -p preview") == failed(
+      1,
+      "stack is refused: the lettering from row 2 down calls for new palette colors "
+        + "faster than they can be changed",
+    )
+    expect run_command("encode stack --frames 2 -l mask -c 2 -o out -p preview")
+      == CommandResult { stdout: "118 bytes, every pixel is exact\n" }
+  })
+}
