@@ -1,7 +1,6 @@
 // Breaks up the bands that 16 levels leave in a smooth gradient.
 must not panic
 
-import arrays
 import ./artwork { Artwork, Pixel, can_stand_for }
 
 type Offset = Int where -8 <= it <= 8
@@ -36,5 +35,7 @@ pub fn apply(art: Artwork) -> Artwork {
 
 fn shifted(pixel: Pixel, offset: Offset) -> Pixel {
   if pixel.is_lettering { return pixel }
-  Pixel { rgb: arrays.map(pixel.rgb, sample => u8((sample + offset).clamp(0, 255))) }
+  var rgb = pixel.rgb
+  for edit sample in rgb { sample = u8((sample + offset).clamp(0, 255)) }
+  Pixel { rgb }
 }
