@@ -15,10 +15,7 @@ pub fn apply(art: Artwork) -> Artwork {
 
   height = art.height()
   var dithered = art
-  for y, edit row in dithered.rows {
-    pattern = offsets[y % height % 4]
-    for x, edit pixel in row { pixel = shifted(pixel, pattern[x % 4]) }
-  }
+  for y, edit row in dithered.rows { shift_row(edit row, offsets[y % height % 4]) }
 
   prove every y, row in art.rows {
     every x, pixel in row {
@@ -31,6 +28,12 @@ pub fn apply(art: Artwork) -> Artwork {
   }
 
   dithered
+}
+
+fn shift_row(edit row: [Pixel], pattern: [Offset; 4]) {
+  claim every x, pixel in row { pixel == shifted((old row)[x], pattern[x % 4]) }
+
+  for x, edit pixel in row { pixel = shifted(pixel, pattern[x % 4]) }
 }
 
 fn shifted(pixel: Pixel, offset: Offset) -> Pixel {
