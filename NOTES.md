@@ -1,18 +1,24 @@
 # Notes
 
 ## Open questions
-There are none.
+- **Should `--brightness` dim the lettering too?** It doesn't. The ticket dims the artwork and doesn't
+  mention lettering, while SPEC.md and rule 3 say that lettering has exactly its supplied color. So
+  bright lettering stays bright, even at 0, and can still burn in. To dim it, supply it in darker
+  colors or leave it out of the mask. If the option is to dim it, rule 3 has to change, and say what
+  becomes of a dimmed color that falls between the display's levels, as most do.
 
 ## Rules that must always hold
 1. No row of any frame changes more palette entries than the hardware allows.
 2. The preview is exactly what the display shows for each frame of the bytes that were written.
 3. In every frame, every pixel of lettering has exactly the color that I supplied, or my picture is
-   refused and nothing is written.
+   refused and nothing is written. That holds at every brightness.
 4. Each row of every frame starts from black, so no pixel of one row smears into the next.
 5. A still pixel never flickers: every frame shows it in the same color. A pixel *moves* if its
    supplied color, or whether it's lettering, differs between any two frames. It's *still* if neither
    it nor any pixel within two columns of it in its row moves.
 6. My artwork is never overwritten, and a damaged file gets a message and not a crash.
+7. The dimming is in the display bytes. At a brightness of 100, or without the option, the bytes, the
+   preview and the report are those of the artwork as I supplied it.
 
 ## Other rules
 - Lettering in a color that falls between the display's levels is refused, and never rounded.
@@ -24,9 +30,16 @@ There are none.
   serve several such pixels. The message then says that no palettes were found, and suggests wider
   gaps. Text with one-pixel gaps can meet this: letters in four alternating gradients do with
   `--changes 1`, and 50 letters in unrelated colors sometimes do by default.
+- `--brightness P` is a whole number from 0 to 100. Otherwise the exit code is 2, and nothing is
+  written.
+- Outside the lettering, a sample s is dimmed to s x P / 100, rounded to the nearest whole number, with
+  a half going up. Every frame is dimmed alike, and `--dither` adds its pattern afterward.
+- The palettes and the search aim at the dimmed artwork. What moves, which rows are stored and whether
+  lettering is refused are judged from the artwork as supplied. So the size of the display bytes
+  doesn't depend on the brightness.
 - Error is the squared difference of each sample, weighted 3, 4 and 2 for red, green and blue.
-- The report counts every frame's pixels. It counts one as a fringe if a channel is more than two
-  levels (34) from the artwork.
+- The report measures every frame's pixels against the dimmed artwork, with its lettering as supplied
+  and no dither. It counts a pixel as a fringe if a channel is more than two levels (34) from that.
 - The report is left out if an output goes to standard output, as with `--out /dev/stdout`, or if the
   system can't say whether one does.
 - The pixels beside lettering take on whatever fringe it costs to keep the lettering exact.
@@ -55,6 +68,7 @@ There are none.
 - An output that's the same file as an input, or as the other output, is refused with exit code 2.
   If both outputs name one file that didn't exist, it's left empty.
 - A picture with a comment straight after its header's 255 is refused as damaged.
+- `decode` holds the whole preview in memory, and has no limit of its own on a stack's size.
 - A file with anything after its last row is refused. The padding after a row's codes is ignored.
 - `HACF` bytes are refused with exit code 2 if they have under two frames or over 65535 rows in all,
   or if a frame's row numbers don't rise or lie outside the frame.
