@@ -7,6 +7,7 @@ import parallel
 import ./animation { Animation, Patch, are_patches_for }
 import ./artwork { Artwork, Pixel, can_stand_for, has_same_lettering }
 import ./color { Color }
+import ./dimming { Brightness }
 import ./display {
   ChangeLimit, Code, Frame, Palette, Row, Write, changed_entries, color_at, palette_after,
   palette_size, show_row, written,
@@ -35,7 +36,12 @@ fn Encoding.of(fitted: Animation) -> Encoding {
   Encoding { bytes, screen, preview }
 }
 
-pub fn encode(art: Artwork, change_limit: ChangeLimit, dithers: Bool = false) -> Encoding {
+pub fn encode(
+  art: Artwork,
+  change_limit: ChangeLimit,
+  dithers: Bool = false,
+  brightness: Brightness = dimming.full,
+) -> Encoding {
   claim terminates
 
   // The header has the limit that was asked for, and no row changes more palette entries than that.
@@ -51,10 +57,11 @@ pub fn encode(art: Artwork, change_limit: ChangeLimit, dithers: Bool = false) ->
   // A later frame stores exactly the rows that were supplied differently from frame 0's.
   claim if succeeds { stores_changed_rows(result.screen, art) }
 
-  // Given a row's palette, no codes with exact lettering have less error. In a later frame, that's
-  // among the codes that also keep the still pixels.
+  // Given a row's palette, no codes with exact lettering have less error from the dimmed artwork.
+  // In a later frame, that's among the codes that also keep the still pixels.
   claim if succeeds {
-    has_least_error(result.screen, art, if dithers { dither.apply(art) } else { art })
+    wanted = dimming.apply(art, brightness)
+    has_least_error(result.screen, art, if dithers { dither.apply(wanted) } else { wanted })
   }
 
   // Lettering that some display bytes show isn't refused, unless they rely on the case in NOTES.md.
@@ -85,7 +92,10 @@ pub fn encode(art: Artwork, change_limit: ChangeLimit, dithers: Bool = false) ->
   }
 
   reserved = lettering.reserve(art, change_limit)
-  target = if dithers { dither.apply(art) } else { art }
+
+  // At full brightness, this saves a copy of the artwork.
+  dimmed = if brightness == dimming.full { art } else { dimming.apply(art, brightness) }
+  target = if dithers { dither.apply(dimmed) } else { dimmed }
   palettes = planner.plan(target, reserved, change_limit)
   proof planned_palettes_would_do(reserved, palettes, target, art, change_limit)
   first = fit_first(target, palettes, change_limit)
@@ -118,7 +128,7 @@ fn fit_first(target: Artwork, palettes: [Palette], change_limit: ChangeLimit) ->
   frame
 }
 
-// What moves is judged by `art`, since the dither can make two colors the same in `target`.
+// What moves is judged by `art`, since dimming or dither can make two colors the same in `target`.
 fn fit_later(
   art: Artwork,
   target: Artwork,

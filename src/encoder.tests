@@ -71,6 +71,7 @@ test "a picture that the display has shown is matched exactly, with all of it as
 test "lettering in 16 colors is exact among noise" (
   change_limit: ChangeLimit,
   dithers: Bool,
+  brightness: Brightness,
   seed: u32,
 ) {
   var rng = random.new(seed)
@@ -85,7 +86,7 @@ test "lettering in 16 colors is exact among noise" (
   }))
 
   art = Artwork { width: 30, rows }
-  expect_exact_lettering(art, encode(art, change_limit, dithers).preview)
+  expect_exact_lettering(art, encode(art, change_limit, dithers, each(100, brightness)).preview)
 }
 
 // Keeps some of what a frame shows as lettering, and puts noise everywhere else. It leaves out only
@@ -205,11 +206,12 @@ fn random_frames(edit rng: random.Rng) -> Artwork {
 test "frames keep their lettering and don't flicker, and only changed rows are stored" (
   change_limit: ChangeLimit,
   dithers: Bool,
+  brightness: Brightness,
   seed: u32,
 ) {
   var rng = random.new(seed)
   art = random_frames(edit rng)
-  encoding = encode(art, change_limit, dithers)
+  encoding = encode(art, change_limit, dithers, each(100, brightness))
   expect_exact_lettering(art, encoding.preview)
   for y in 0..5 {
     supplied = List.filled_by(4, frame => art.rows[5 * frame + y])
@@ -235,6 +237,48 @@ test "frames keep their lettering and don't flicker, and only changed rows are s
 test "a row is stored if it was supplied differently, even if the dither hides that" {
   rows = [1, 2].map(red => List.filled(1, Pixel { rgb: [u8(red), 0, 0] }))
   encoding = encode(Artwork { width: 1, rows, frame_count: 2 }, 3, dithers: true)
+  expect encoding.screen.later == [[Patch { y: 0, codes: encoding.screen.first.rows[0].codes }]]
+}
+
+test "the size of the bytes doesn't depend on the brightness" (
+  change_limit: ChangeLimit,
+  dithers: Bool,
+  brightness: Brightness,
+  seed: u32,
+) {
+  var rng = random.new(seed)
+  art = random_frames(edit rng)
+  size = encode(art, change_limit, dithers).bytes.size
+  expect encode(art, change_limit, dithers, each(0, brightness)).bytes.size == size
+}
+
+// With one frame, nothing is judged from the supplied colors but the lettering.
+test "a dimmed picture has the bytes of one that was dimmed by hand" (
+  change_limit: ChangeLimit,
+  dithers: Bool,
+  brightness: Brightness,
+  seed: u32,
+) {
+  var rng = random.new(seed)
+  art = art_of(copy random_frames(edit rng).rows[..5])
+  var by_hand = copy art
+  for edit row in by_hand.rows {
+    for edit pixel in row {
+      if pixel.is_lettering { continue }
+      for edit sample in pixel.rgb {
+        hundredths = sample * brightness
+        sample = u8(hundredths / 100 + Int(hundredths % 100 >= 50))
+      }
+    }
+  }
+
+  expect encode(art, change_limit, dithers, brightness).bytes
+    == encode(by_hand, change_limit, dithers).bytes
+}
+
+test "a row is stored if it was supplied differently, even if the dimming hides that" {
+  rows = [1, 255].map(red => List.filled(1, Pixel { rgb: [u8(red), 0, 0] }))
+  encoding = encode(Artwork { width: 1, rows, frame_count: 2 }, 3, brightness: 0)
   expect encoding.screen.later == [[Patch { y: 0, codes: encoding.screen.first.rows[0].codes }]]
 }
 
