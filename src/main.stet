@@ -6,6 +6,7 @@ import io
 import system
 import ./animation { FrameCount }
 import ./artwork { Artwork, has_colors_of, has_marks_of, has_no_marks }
+import ./dimming { Brightness }
 import ./display { ChangeLimit }
 import ./encoder { Encoding }
 import ./frame_file
@@ -19,12 +20,13 @@ type Command =
   | decode(bytes: cli.File, Decode)  // draw what the display shows for some display bytes
 
 data Encode {
-  out: cli.File,             // where to write the display bytes
-  preview: cli.File,         // where to write what the display will show, as a PPM
-  lettering: cli.File?,      // a PGM or PPM in which any pixel that isn't black marks lettering
+  out: cli.File,  // where to write the display bytes
+  preview: cli.File,  // where to write what the display will show, as a PPM
+  lettering: cli.File?,  // a PGM or PPM in which any pixel that isn't black marks lettering
   changes: ChangeLimit = 3,  // how many palette entries can change between rows
-  frames: FrameCount = 1,    // how many frames the artwork and its mask hold, stacked from the top
-  dither: Bool,              // smooth the bands in gradients with a fine pattern
+  frames: FrameCount = 1,  // how many frames the artwork and its mask hold, stacked from the top
+  brightness: Brightness = 100,  // dim the artwork to this percentage, but not its lettering
+  dither: Bool,  // smooth the bands in gradients with a fine pattern
 }
 
 data Decode {
@@ -38,7 +40,8 @@ Encode is cli.Cli {
   preview as "-p --preview FILE",
   lettering as "-l --lettering MASK",
   changes as "-c --changes N",
-  frames as "--frames F"
+  frames as "--frames F",
+  brightness as "--brightness P"
 }
 
 Decode is cli.Cli { preview as "-p --preview FILE" }
@@ -126,11 +129,12 @@ fn encode(art: Path, options: Encode) {
 
   // What's encoded is the artwork's file, with the mask's marks and the options that were given.
   claim encoder.encode.calls.size <= 1
-  claim before encoder.encode(marked, change_limit, dithers) {
+  claim before encoder.encode(marked, change_limit, dithers, brightness) {
     is_as_supplied(marked, art, mask_path)
       and marked.frame_count == options.frames
       and change_limit == options.changes
       and dithers == options.dither
+      and brightness == options.brightness
   }
 
   // Nothing is written for a picture that's refused.
@@ -181,14 +185,15 @@ fn encode(art: Path, options: Encode) {
   )
 
   encoding = encoder.encode(
-    marked, options.changes, options.dither,
+    marked, options.changes, options.dither, options.brightness,
   ) catch lettering.Refusal(refusal) {
     fail Failure { problem: :refused, message: "{art} is refused: {refusal}" }
   }
 
   save_encoding(encoding, out, preview)
   if may_be_standard_output(out) or may_be_standard_output(preview) { return }
-  Console.print("{encoding.bytes.size} bytes, {quality.measure(source, encoding.preview)}")
+  dimmed = dimming.apply(marked, options.brightness)
+  Console.print("{encoding.bytes.size} bytes, {quality.measure(dimmed, encoding.preview)}")
 }
 
 fn decode(path: Path, preview: Path) {

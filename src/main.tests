@@ -210,6 +210,7 @@ test "an option that's given twice is refused, so no mask is passed over" with s
       ("--lettering", "--lettering right"),
       ("--changes", "--changes 16"),
       ("--frames", "--frames 1 --frames 1"),
+      ("--brightness", "--brightness 50 --brightness 50"),
       ("--out", "--out other"),
       ("--preview", "--preview other"),
     )
@@ -322,5 +323,103 @@ test "frames that fit alone are refused if they can't share the changes" with sc
     )
     expect run_command("encode stack --frames 2 -l mask -c 2 -o out -p preview")
       == CommandResult { stdout: "118 bytes, every pixel is exact\n" }
+  })
+}
+
+fn write_samples(width: Int, samples: [u8]) {
+  write_file("bright", concat(["P6\n{width} {samples.size / 3 / width}\n255\n", samples]))
+}
+
+test "--brightness dims the display bytes, and the dimming isn't counted as error" with scenarios {
+  with_tool(() => {
+    write_file("bright", ppm_of(4, [0x200, 0x240, 0x246, 0x646, 0x004, 0x064, 0x060, 0]))
+    expect run_command("encode bright --brightness 50 -o out -p preview")
+      == CommandResult { stdout: "59 bytes, every pixel is exact\n" }
+    expect run_command("decode out -p decoded") == CommandResult {}
+    dimmed = ppm_of(4, [0x100, 0x120, 0x123, 0x323, 0x002, 0x032, 0x030, 0])
+    expect read_file_bytes("preview") == dimmed and read_file_bytes("decoded") == dimmed
+  })
+}
+
+test "the report measures the preview against the rounded samples" with scenarios {
+  with_tool(() => {
+    write_samples(4, [55, 0, 0, 57, 112, 0, 55, 114, 58, 113, 112, 56])
+    expect run_command("encode bright --brightness 30 -o out -p preview")
+      == CommandResult { stdout: "50 bytes, every pixel is exact\n" }
+    write_samples(3, [119, 0, 0, 119, 64, 0, 119, 64, 48])
+    expect run_command("encode bright --brightness 80 -o out -p preview")
+      == CommandResult { stdout: "50 bytes, PSNR 35.55 dB, with fringes on 0 of 3 pixels\n" }
+  })
+}
+
+// The frames differ in one sample, and both 68 and 67 are dimmed to 34.
+test "a later frame stores a row that only differs before it's dimmed" with scenarios {
+  with_tool(() => {
+    rest: List<u8> = [0, 0, 68, 34, 0, 0, 102, 0, 0, 102, 34]
+    write_samples(2, concat([[68], rest, [67], rest]))
+    expect run_command("encode bright --brightness 50 --frames 2 -o out -p preview")
+      == CommandResult { stdout: "67 bytes, every pixel is exact\n" }
+  })
+}
+
+test "--dither adds its pattern after the dimming" with scenarios {
+  with_tool(() => {
+    write_samples(4, List.filled_by(4 * 4 * 3, i => u8(if i % 3 == 0 { 44 } else { 0 })))
+    expect run_command("encode bright --brightness 50 --dither -o out -p preview")
+      == CommandResult { stdout: "77 bytes, PSNR 35.52 dB, with fringes on 0 of 16 pixels\n" }
+  })
+}
+
+test "--brightness 0 is black" with scenarios {
+  with_tool(() => {
+    write_samples(2, [119, 34, 85, 1, 127, 64])
+    expect run_command("encode bright --brightness 0 -o out -p preview {each("", "--dither")}")
+      == CommandResult { stdout: "50 bytes, every pixel is exact\n" }
+    expect read_file_bytes("preview") == ppm_of(2, [0, 0])
+  })
+}
+
+test "--brightness is a whole number from 0 to 100" with scenarios {
+  with_tool(() => {
+    expect run_command("encode art -o out -p preview --brightness {each(-1, 101, 256)}")
+      == failed(2, "--brightness must be 0 to 100 (see --help)")
+    expect run_command("encode art -o out -p preview --brightness {each("50.5", "50%", "half")}")
+      == failed(2, "--brightness has to be an integer (see --help)")
+    expect read_file_bytes("out") is none and read_file_bytes("preview") is none
+  })
+}
+
+test "--brightness 100 is the same as no option" with scenarios {
+  with_tool(() => {
+    write_samples(3, [119, 0, 1, 255, 64, 0, 9, 200, 48])
+    expect run_command("encode bright -o full -p shown --brightness 100")
+      == run_command("encode bright -o out -p preview")
+    expect read_file_bytes("full") is some(bytes) and read_file_bytes("out") == bytes
+    expect read_file_bytes("shown") == read_file_bytes("preview")
+  })
+}
+
+test "lettering keeps its supplied color at any brightness, and that isn't error" with scenarios {
+  with_tool(() => {
+    write_file("bright", ppm_of(3, [0x800, 0xf00, 0x800]))
+    write_marks(3, [0, 1, 0])
+    (brightness, beside) = each((50, 0x400), (0, 0))
+    expect run_command("encode bright -l mask --brightness {brightness} -o out -p preview")
+      == CommandResult { stdout: "50 bytes, every pixel is exact\n" }
+    expect read_file_bytes("preview") == ppm_of(3, [beside, 0xf00, beside])
+  })
+}
+
+test "lettering between levels is refused, even if dimming would put it on one" with scenarios {
+  with_tool(() => {
+    write_samples(1, [33, 0, 0])
+    write_mask(1, 1)
+    expect run_command("encode bright -l mask --brightness {each(50, 0)} -o out -p preview")
+      == failed(
+        1,
+        "bright is refused: the lettering at column 0, row 0 is #210000, "
+          + "and the nearest color that the display has is #220000",
+      )
+    expect read_file_bytes("out") is none and read_file_bytes("preview") is none
   })
 }

@@ -1,4 +1,5 @@
 // Measures how close a preview is to its artwork.
+import ./artwork { Artwork }
 import ./color { level_step }
 import ./picture { Picture }
 
@@ -7,7 +8,7 @@ const fringe_threshold = 2 * level_step
 
 pub data Quality { pixels: Size, fringe_pixels: Int, squared_error: Int }
 
-pub fn measure(art: Picture, preview: Picture) -> Quality {
+pub fn measure(art: Artwork, preview: Picture) -> Quality {
   require preview.width == art.width, preview.rows.size == art.rows.size
 
   var fringe_pixels = 0, squared_error = 0
@@ -15,7 +16,7 @@ pub fn measure(art: Picture, preview: Picture) -> Quality {
     for x, shown in preview.rows[y] {
       var worst = 0
       for channel in 0..3 {
-        difference = (Int(shown[channel]) - row[x][channel]).abs()
+        difference = (Int(shown[channel]) - row[x].rgb[channel]).abs()
         squared_error += difference * difference
         worst = max(worst, difference)
       }
@@ -36,8 +37,9 @@ pub Quality is Shown {
 }
 
 test "a fringe is more than two levels off" {
-  art = Picture { width: 2, rows: [[[34, 0, 0], [0, 0, 35]]] }
+  source = Picture { width: 2, rows: [[[34, 0, 0], [0, 0, 35]]] }
+  art = artwork.unmarked(source)
   preview = Picture { width: 2, rows: [[[0, 0, 0], [0, 0, 0]]] }
   expect measure(art, preview).text() == "PSNR 22.14 dB, with fringes on 1 of 2 pixels"
-  expect measure(art, art).text() == "every pixel is exact"
+  expect measure(art, source).text() == "every pixel is exact"
 }
