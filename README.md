@@ -17,6 +17,7 @@ for the whole screen, there would be fringes on 1445.
 | `--lettering MASK` | A picture of the artwork's size. Where it isn't black, the artwork has to be shown exactly |
 | `--changes N` | How many palette entries the hardware can change between rows, from 0 to 16. It's 3 by default |
 | `--frames F` | How many frames of equal height the artwork and its mask hold, stacked from the top, from 1 to 255 |
+| `--brightness P` | Dims the artwork to P percent, a whole number from 0 to 100. It's 100 by default. Lettering is left alone |
 | `--dither` | Smooths the bands in gradients with a fine pattern. Lettering is left alone |
 
 Pictures are binary PPM or PGM files, with samples from 0 to 255. The exit code is 1 if the picture
@@ -35,6 +36,18 @@ without it.
 stacks the frames as the artwork does. The frames share their palettes, and the second stores only the
 14 rows of INSERT COIN, so it adds 3,391 bytes. Nothing flickers: a pixel can only differ between frames
 if it's within two columns of one that you changed in its row.
+
+## Turning down the brightness
+Bright artwork burns into a monitor. This dims the demo to 70 percent:
+
+    tmp/hac encode tmp/title.ppm --brightness 70 --lettering tmp/title.pgm --out tmp/dim.hac --preview tmp/dim.ppm
+
+`encode` prints `59081 bytes, PSNR 33.85 dB, with fringes on 0 of 76800 pixels`, which measures the
+preview against the dimmed artwork. The display bytes are the same size at every brightness, so one ROM
+layout does for every monitor. Every frame is dimmed alike, and `--dither` adds its pattern afterward.
+
+**Lettering isn't dimmed,** since it always has exactly the color that you supplied. For dimmer
+lettering, supply it in darker colors, or leave it out of the mask.
 
 ## The display
 Red, green and blue each have 16 levels: 0x00, 0x11 and so on to 0xff. Lettering has to use those.

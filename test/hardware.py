@@ -2,12 +2,14 @@
 """Encodes real sizes with the built program, and plays the bytes on a second model of the display,
 which is written from the README's description."""
 import io
+import math
 import os
 import random
 import re
 import struct
 import subprocess
 import sys
+from fractions import Fraction
 from pathlib import Path
 
 
@@ -88,11 +90,22 @@ def check_frames(name, frames, stored):
             assert any(moves[max(x - 2, 0):x + 3]) or len(set(colors)) == 1, (name, x, y)
 
 
-def check(name, change_limit, *options, frames=1):
+def check_dimmed_report(name, brightness, report):
+    """Checks the report's figures against the artwork, dimmed as the ticket says."""
+    art, mask, preview = samples(f"{name}.ppm"), samples(f"{name}.pgm"), samples("preview.ppm")
+    dimmed = [math.floor(Fraction(s * brightness, 100) + Fraction(1, 2)) for s in range(256)]
+    errors = [abs(preview[i] - (s if mask[i // 3] else dimmed[s])) for i, s in enumerate(art)]
+    psnr = 10 * math.log10(255 ** 2 * len(errors) / sum(error ** 2 for error in errors))
+    fringes = sum(max(errors[i:i + 3]) > 34 for i in range(0, len(errors), 3))
+    assert report.endswith(f"PSNR {psnr:.2f} dB, with fringes on {fringes} of {len(mask)} pixels\n")
+
+
+def check(name, change_limit, *options, frames=1, brightness=100):
     """Encodes NAME.ppm with the mask NAME.pgm, checks the rules, and returns the fringe count."""
     report = run("encode", f"{name}.ppm", "-l", f"{name}.pgm", "-c", str(change_limit),
                  "-o", "out.hac", "-p", "preview.ppm", *options,
-                 *(["--frames", str(frames)] if frames > 1 else []))
+                 *(["--frames", str(frames)] if frames > 1 else []),
+                 *(["--brightness", str(brightness)] if brightness < 100 else []))
     run("decode", "out.hac", "-p", "decoded.ppm")
     shown, stored = play(Path("out.hac").read_bytes(), change_limit, frames)
     assert Path("preview.ppm").read_bytes() == shown == Path("decoded.ppm").read_bytes()
@@ -102,6 +115,8 @@ def check(name, change_limit, *options, frames=1):
         assert not mark or art[3 * i:3 * i + 3] == preview[3 * i:3 * i + 3], (name, i)
     if frames > 1:
         check_frames(name, frames, stored)
+    if brightness < 100:
+        check_dimmed_report(name, brightness, report)
     return int(re.search(r"fringes on (\d+)", report)[1])
 
 
@@ -164,10 +179,19 @@ check("title", 1, "--dither")
 assert check("blink", 3, frames=2) <= 50
 assert Path("out.hac").stat().st_size == 59081 + 1 + 2 + 14 * (2 + 240)
 
+# The README's dimmed demo.
+assert check("title", 3, brightness=70) <= planned
+assert Path("out.hac").stat().st_size == 59081
+
 # The widest frames, the tallest, the most, and ordinary ones.
 for width, height, frames in [(65535, 2, 2), (3, 32767, 2), (6, 257, 255), (320, 241, 4)]:
     write_moving(width, height, frames)
     check("moving", 2, "--dither", frames=frames)
+
+    # At 1, there are only four samples left, so many pixels that move look still.
+    size = Path("out.hac").stat().st_size
+    check("moving", 2, "--dither", frames=frames, brightness=1)
+    assert Path("out.hac").stat().st_size == size
 
 # The widest picture, the tallest, and an ordinary large one.
 for width, height, change_limit in [(65535, 4, 16), (3, 65535, 1), (1280, 720, 3)]:
