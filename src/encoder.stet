@@ -15,7 +15,7 @@ import ./display {
 import ./dither
 import ./frame_file
 import ./lettering { is_exact, serves, serves_frames }
-import ./motion { are_best_later, can_be_pinned, is_still, stillness }
+import ./motion { are_best_later, can_be_pinned, changed_count, is_still, stillness }
 import ./picture { Picture }
 import ./planner
 import ./search
@@ -27,7 +27,7 @@ pub type Encoding { pub readonly bytes: List<u8>, screen: Animation, pub readonl
   claim picture.is_preview_of(@preview, @screen)
 
 fn Encoding.of(fitted: Animation) -> Encoding {
-  claim result.screen == fitted
+  claim result.screen == fitted and result.bytes.size == frame_file.size_of(fitted)
 
   bytes = frame_file.pack(fitted)
   screen = frame_file.unpack(bytes) catch _ { never }
@@ -56,6 +56,9 @@ pub fn encode(
 
   // A later frame stores exactly the rows that were supplied differently from frame 0's.
   claim if succeeds { stores_changed_rows(result.screen, art) }
+
+  // The size of the bytes doesn't depend on the brightness, so one ROM layout does for all.
+  claim if succeeds { result.bytes.size == rom_size(art, change_limit) }
 
   // Given a row's palette, no codes with exact lettering have less error from the dimmed artwork.
   // In a later frame, that's among the codes that also keep the still pixels.
@@ -104,6 +107,7 @@ pub fn encode(
   proof {
     every_row_is_best(screen, art, target)
     same_rows_have_same_codes(screen, art)
+    size_is_set_by_the_artwork(screen, art)
     preview_has_the_lettering(screen, encoding.preview, art, target)
     preview_has_no_flicker(screen, encoding.preview, art, target)
   }
@@ -299,6 +303,22 @@ spec fn has_changed_rows(patches: [Patch], art: Artwork, frame: Int) -> Bool {
     (any patch in patches { patch.y == y }) == (art.row(frame, y) != art.row(0, y))
   }
 }
+
+spec fn rom_size(art: Artwork, change_limit: Int) -> Int {
+  first_size(art, change_limit)
+    + range_list(1, art.frame_count).sum(frame => later_size(art, frame))
+}
+
+spec fn first_size(art: Artwork, change_limit: Int) -> Int {
+  header_size = if art.frame_count == 1 { 41 } else { 42 }
+  header_size + art.height() * (2 * change_limit + codes_size(art))
+}
+
+spec fn later_size(art: Artwork, frame: Int) -> Int {
+  2 + changed_count(art, frame) * (2 + codes_size(art))
+}
+
+spec fn codes_size(art: Artwork) -> Int { 3 * ((art.width + 3) / 4) }
 
 spec fn has_no_flicker(preview: Picture, art: Artwork) -> Bool {
   height = art.height()

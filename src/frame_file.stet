@@ -37,6 +37,7 @@ pub table Damage  | message: Str {
 
 pub fn pack(screen: Animation) -> List<u8> {
   claim is_well_formed(result) and holds_animation(result, screen)
+  claim result.size == size_of(screen)
 
   var bytes = pack_first(screen.first, screen.frame_count())
   spec start = bytes
@@ -409,7 +410,7 @@ spec fn holds_patches(bytes: [u8], start: Int, width: Int, patches: [Patch]) -> 
 }
 
 // Where these later frames end, if the first of them is at `start`.
-spec fn later_end(start: Int, width: Int, later: [List<Patch>]) -> Int {
+pub spec fn later_end(start: Int, width: Int, later: [List<Patch>]) -> Int {
   claim result >= start or width < 0
 
   last = later.last() else return start
@@ -426,4 +427,10 @@ spec fn holds_later(bytes: [u8], start: Int, width: Int, later: [List<Patch>]) -
 pub spec fn holds_animation(bytes: [u8], screen: Animation) -> Bool {
   holds_first(bytes, screen.first, screen.later.size + 1)
     and holds_later(bytes, first_end(bytes), screen.first.width, screen.later)
+}
+
+pub spec fn size_of(screen: Animation) -> Int {
+  (width, height) = (screen.first.width, screen.first.rows.size)
+  header_size = if screen.later.is_empty() { 41 } else { 42 }
+  later_end(header_size + height * stride_of(width, screen.first.change_limit), width, screen.later)
 }

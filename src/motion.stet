@@ -23,6 +23,7 @@ pub fn changed_rows(art: Artwork, frame: Int) -> List<u16> {
   }
 
   claim every i in 1..result.size { result[i - 1] < result[i] }
+  claim result.size == changed_count(art, frame)
 
   var changed = List<u16>()
   for y in 0..art.height() {
@@ -81,6 +82,12 @@ pub fn pinned(row: [Pixel], still: [Bool], shown: [Color]) -> List<Pixel> {
 }
 
 // The rest of this file restates the rules in NOTES.md, for the claims.
+
+// How many rows of a frame differ from frame 0's.
+pub spec fn changed_count(art: Artwork, frame: Int) -> Int {
+  if frame < 0 or frame >= art.frame_count { return 0 }
+  range_list(0, art.height()).count(y => art.row(frame, y) != art.row(0, y))
+}
 
 // Whether the pixel's color, or whether it's lettering, differs between any two frames.
 pub spec fn moves(art: Artwork, y: Int, x: Int) -> Bool {

@@ -29,6 +29,7 @@ spec fn are_best_patches(
 ) -> Bool {
   are_patches_for(first, patches)
     and has_changed_rows(patches, art, frame)
+    and patches.size == changed_count(art, frame)
     and frame < target.frame_count
     and first.rows.size == target.height()
     and every patch in patches {
@@ -154,6 +155,31 @@ proof fn same_rows_have_same_codes(screen: Animation, art: Artwork) {
   require stores_changed_rows(screen, art), are_patched_alike(screen.later, art)
 
   claim are_coded_alike(screen, art)
+}
+
+proof fn size_is_set_by_the_artwork(screen: Animation, art: Artwork) {
+  require has_shape_of(screen, art)
+  require every n, patches in screen.later { patches.size == changed_count(art, n + 1) }
+
+  claim frame_file.size_of(screen) == rom_size(art, screen.first.change_limit)
+
+  later_sizes_add_up(
+    screen.later,
+    art,
+    first_size(art, screen.first.change_limit),
+    screen.later.size,
+  )
+}
+
+proof fn later_sizes_add_up(later: [List<Patch>], art: Artwork, start: Int, count: Int) {
+  require 0 <= count <= later.size
+  require every n, patches in later { patches.size == changed_count(art, n + 1) }
+  decreases count
+
+  claim frame_file.later_end(start, art.width, later[..count])
+    == start + range_list(1, count + 1).sum(frame => later_size(art, frame))
+
+  if count > 0 { later_sizes_add_up(later, art, start, count - 1) }
 }
 
 proof fn preview_has_the_lettering(
