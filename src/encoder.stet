@@ -106,9 +106,11 @@ pub fn encode(
   encoding = Encoding.of(screen)
   proof {
     every_row_is_best(screen, art, target)
-    same_rows_have_same_codes(screen, art)
     size_is_set_by_the_artwork(screen, art)
     preview_has_the_lettering(screen, encoding.preview, art, target)
+
+    // Rows that were supplied alike are shown alike, because they have the same codes.
+    same_rows_have_same_codes(screen, art)
     preview_has_no_flicker(screen, encoding.preview, art, target)
   }
 

@@ -69,6 +69,7 @@ proof fn best_color_keeps_lettering(model: Model, x: Int, held: Color, shown: Co
     lettering_is_cheap_to_reach(model, x, held, x)
     wrong_lettering_is_dear(model, x, shown)
   } else if is_marked(model.pixels, x + 1) {
+    // The same reason holds for each of the three places where the next lettering can be.
     wrong_lettering_is_dear(model, x + 1, second)
   } else if is_marked(model.pixels, x + 2) {
     wrong_lettering_is_dear(model, x + 2, model.best_color(x + 2, second))
