@@ -84,27 +84,31 @@ Every frame starts from the first palette, and makes frame 0's writes. A row tha
 frame 0's codes, so the frames can be shown in any order.
 
 ## What's proved, and what isn't
-**Proved,** for every input
+**Proved,** for every input and every brightness
 - **Lettering.** In every frame, every pixel that the mask's file marks has, in the preview, exactly the
   samples that the artwork's file has there. Otherwise the picture is refused, and nothing is written.
 - **No flicker.** The preview has a still pixel in the same color in every frame. A pixel is still if
-  its color and its mark are the same in all frames, and so are those within two columns of it in its
-  row. Two frames with the same artwork and lettering in a row show that row alike.
+  its supplied color and its mark are the same in all frames, and so are those within two columns of it
+  in its row. Two frames with the same artwork and lettering in a row show that row alike.
 - **Changes.** The header has the limit that was asked for, and no row changes more palette entries
   than that. All frames make the same writes.
 - **The preview** is the PPM of what the display shows for each frame of the bytes, stacked from the
   top, with each row starting from black. That goes for `decode` too.
 - **Frames.** The bytes have as many frames as were asked for. A later one stores exactly the rows whose
-  artwork or lettering differs from frame 0's.
+  artwork or lettering, as supplied, differs from frame 0's.
+- **Brightness.** In the dimmed artwork, each sample outside the lettering is P percent of the supplied
+  one, rounded to the nearest whole number, with a half going up. None gets brighter, and at 100 none
+  changes. The size of the display bytes is the same at every brightness.
 - **Refusals.** If any display bytes with that limit show every frame's lettering exactly, it isn't
   refused, even if those bytes flicker. This leaves out the one case in NOTES.md: bytes in which a pixel
   of lettering comes one free pixel after other lettering (or the row's start), differs from it in all
   three channels, and has no palette entry of its own color. Those may be refused, but only with "no
   palettes were found". Any other refusal means that the display can't show the lettering.
 - **Error.** Given a row's palette, no codes with exact lettering have less error than frame 0's. In a
-  later frame, none that also keep the still pixels have less than those that are written. With
-  `--dither`, that's the error from the dithered artwork, in which two frames are still alike wherever
-  they were. The search's 32-bit costs equal the exact ones, however wide the row is.
+  later frame, none that also keep the still pixels have less than those that are written. That's the
+  error from the dimmed artwork. With `--dither`, it's from that artwork once it's dithered, in which two
+  frames are still alike wherever they were. The search's 32-bit costs equal the exact ones, however wide
+  the row is.
 - **Reading.** The two readers accept exactly the well-formed pictures and display bytes, and take each
   sample, write and code from the place that the format gives. The encoder's bytes are well formed.
 - **Writing.** `encode` empties the `--preview` file, saves the bytes to `--out`, and then saves their
@@ -123,12 +127,15 @@ describe them, and test/hardware.py compares the display with a second model. Th
 src/proofs/.
 
 **Only tested**
-- The palettes are good, and serve every frame's artwork. They're planned from estimates, so they may not be the best.
+- The palettes are good, and serve every frame's dimmed artwork. They're planned from estimates, so they
+  may not be the best.
 - In the case in NOTES.md, lettering shares an entry that its row already needs.
-- The dither's pattern, the zeros that pad a row, and the figures in the report.
+- The dither's pattern, the zeros that pad a row, and the figures in the report, which are measured
+  against the dimmed artwork.
 - The messages and exit codes, including which reason, row, frame and count a refusal names.
 - A command succeeds when its files and lettering are sound.
 - An option that's given twice, such as a second mask, is refused.
+- Leaving out `--brightness` is the same as giving 100.
 - Links to an input are recognized as that input.
 - A run that's stopped partway, or loses power, never leaves a preview that contradicts the bytes
   beside it. Only the order of the saves is proved.
