@@ -85,42 +85,46 @@ frame 0's codes, so the frames can be shown in any order.
 
 ## What's proved, and what isn't
 **Proved,** for every input and every brightness
-- **Lettering.** In every frame, every pixel that the mask's file marks has, in the preview, exactly the
-  samples that the artwork's file has there. Otherwise the picture is refused, and nothing is written.
-- **No flicker.** The preview has a still pixel in the same color in every frame. A pixel is still if
-  its supplied color and its mark are the same in all frames, and so are those within two columns of it
-  in its row. Two frames with the same artwork and lettering in a row show that row alike.
+- **Lettering.** In every frame of the preview, every pixel that the mask marks has exactly the color
+  that you supplied. Otherwise the picture is refused, and nothing is written.
+- **No flicker.** A still pixel has the same color in every frame of the preview. A pixel is still if
+  you changed neither the color nor the mark of any pixel within two columns of it in its row, itself
+  included. Two frames with the same artwork and lettering in a row show that row alike.
 - **Changes.** The header has the limit that was asked for, and no row changes more palette entries
   than that. All frames make the same writes.
 - **The preview** is the PPM of what the display shows for each frame of the bytes, stacked from the
   top, with each row starting from black. That goes for `decode` too.
 - **Frames.** The bytes have as many frames as were asked for. A later one stores exactly the rows whose
   artwork or lettering, as supplied, differs from frame 0's.
-- **Brightness.** In the dimmed artwork, each sample outside the lettering is P percent of the supplied
-  one, rounded to the nearest whole number, with a half going up. None gets brighter, and at 100 none
-  changes. The size of the display bytes is the same at every brightness.
-- **Refusals.** If any display bytes with that limit show every frame's lettering exactly, it isn't
-  refused, even if those bytes flicker. This leaves out the one case in NOTES.md: bytes in which a pixel
-  of lettering comes one free pixel after other lettering (or the row's start), differs from it in all
-  three channels, and has no palette entry of its own color. Those may be refused, but only with "no
-  palettes were found". Any other refusal means that the display can't show the lettering.
-- **Error.** Given a row's palette, no codes with exact lettering have less error than frame 0's. In a
-  later frame, none that also keep the still pixels have less than those that are written. That's the
-  error from the dimmed artwork. With `--dither`, it's from that artwork once it's dithered, in which two
-  frames are still alike wherever they were. The search's 32-bit costs equal the exact ones, however wide
-  the row is.
-- **Reading.** The two readers accept exactly the well-formed pictures and display bytes, and take each
-  sample, write and code from the place that the format gives. The encoder's bytes are well formed.
+- **Brightness.** The dimmed artwork is what the encoder aims at. Outside the lettering, each of its
+  samples is P percent of the supplied one, rounded to the nearest whole number, with a half going up.
+  So at 100 it's the artwork that you supplied. The size of the display bytes is the same at every
+  brightness. This puts no cap on what the display shows: a pixel can come out brighter than you
+  supplied it, and one beside lettering can be lit even at 0.
+- **Refusals.** A picture's lettering is only refused if the display can't show it with that change
+  limit, or else with the message "no palettes were found". That message can refuse lettering that the
+  display could show, but only if some of it comes after a one-pixel gap and differs in all three
+  channels from the lettering before the gap. The row's start counts as black lettering. Even then, it's
+  accepted if there are changes and entries enough to give each such pixel an entry of its own color.
+  Keeping pixels still is never a reason to refuse.
+- **Error.** With the palettes that were chosen, frame 0 is as close to the dimmed artwork as any codes
+  with exact lettering can be. A later frame is as close as it can be while it also keeps the still
+  pixels. NOTES.md says how error is measured. With `--dither`, the aim is the dimmed artwork once it's
+  dithered, and what the dither does outside the lettering is only tested.
+- **Reading.** A picture or a file of display bytes is accepted exactly if it's well formed, and each
+  sample, write and code is taken from the place that the format gives. The encoder's bytes are well
+  formed. For pictures, that's stricter than Netpbm: a file holds just one, its header gives 255 as the
+  top sample, and no comment comes straight after that 255.
 - **Writing.** `encode` empties the `--preview` file, saves the bytes to `--out`, and then saves their
-  preview, each only once the last has succeeded. It has done all three if it succeeds, and it changes
-  no other file. Neither command saves to a file until the system has said that it's not an input, or
-  the other output. The report is only printed once it has said that neither output is standard
-  output.
+  preview. It stops at the first step that fails, which can leave the preview empty. It has done all
+  three if it succeeds, and it changes no other file. Neither command saves over an input, or one output
+  over the other. The report isn't printed if an output goes to standard output.
 - **Crashes.** Nothing makes the program panic, short of running out of memory. Encoding and both
   readers always finish.
 
 **Where the proofs stop.** They rely on Stet's library for parsing the command line, reading and saving
-a file, telling whether two names are one file, and sharing rows among the cores. They don't cover
+a file, printing, telling whether two names are one file, and sharing rows among the cores. If the report
+can't be printed, the exit code is 101, though both outputs have been saved. The proofs don't cover
 another program, or a second run, changing the files during a run. The display and the formats are as
 the spec functions at the ends of display.stet, animation.stet, frame_file.stet and picture.stet
 describe them, and test/hardware.py compares the display with a second model. The lemmas are in
@@ -129,9 +133,10 @@ src/proofs/.
 **Only tested**
 - The palettes are good, and serve every frame's dimmed artwork. They're planned from estimates, so they
   may not be the best.
-- In the case in NOTES.md, lettering shares an entry that its row already needs.
-- The dither's pattern, the zeros that pad a row, and the figures in the report, which are measured
-  against the dimmed artwork.
+- Lettering after a one-pixel gap shares an entry that its row already needs, as NOTES.md describes.
+- The dither keeps each shade the same on average, and so keeps the dimming. Every frame gets the same
+  pattern.
+- The zeros that pad a row, and the figures in the report, which are measured against the dimmed artwork.
 - The messages and exit codes, including which reason, row, frame and count a refusal names.
 - A command succeeds when its files and lettering are sound.
 - An option that's given twice, such as a second mask, is refused.
