@@ -116,6 +116,21 @@ test "whatever fails, a preview is empty or matches the bytes beside it" with sc
   })
 }
 
+test "a typo in --out leaves the earlier preview alone" with scenarios {
+  with_tool(() => {
+    first = ppm_of(2, [0x200, 0x240])
+    write_file("first", first)
+    write_file("roms/list.txt", "title\n")
+    expect run_command("encode first --out out.hac --preview preview.ppm")
+      == CommandResult { stdout: "50 bytes, every pixel is exact\n" }
+
+    (out, reason) = each(("rom/out.hac", "no such file or folder"), ("roms", "it's a folder"))
+    expect run_command("encode art --out {out} --preview preview.ppm")
+      == failed(3, "{out}: {reason}")
+    expect read_file_bytes("preview.ppm") == first
+  })
+}
+
 fn write_mask(width: Int, height: Int) {
   write_file("mask", concat(["P5 {width} {height} 255 ", List.filled(width * height, u8(1))]))
 }
