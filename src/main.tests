@@ -1,6 +1,7 @@
 // These tests run the real main on a simulated machine.
+import file_details
 import sim
-import server/scenarios { CommandResult, read_file_bytes, run_command, write_file }
+import server/scenarios { CommandResult, main_host, read_file_bytes, run_command, write_file }
 
 // Two pixels. The row's write makes entry 1 orange, and its codes pick that and then add blue.
 fn two_pixels() -> List<u8> {
@@ -128,6 +129,36 @@ test "a typo in --out leaves the earlier preview alone" with scenarios {
     expect run_command("encode art --out {out} --preview preview.ppm")
       == failed(3, "{out}: {reason}")
     expect read_file_bytes("preview.ppm") == first
+  })
+}
+
+fn all_files() -> (Map<Text, List<u8>>, Map<Text, Bool>) {
+  main_host().edit_disk(disk => (disk.files, disk.folders))
+}
+
+fn is_folder(path: Str) -> Bool { io.stat(system.any_path(path))?.kind == :folder }
+
+// `roms` is a folder and `junk` is a plain file. There's nothing called `lost` or `new`.
+test "however --out is spelled, it's written if a file can go there, or else nothing changes"
+    with scenarios {
+  with_tool(() => {
+    write_file("roms/list.txt", "title\n")
+    file_details.make_symlink("roms", "shelf")
+    if each(true, false) { write_file("preview", "earlier") }
+    before = all_files()
+
+    folder = each("", "roms/", "shelf/", "lost/", "junk/", "preview/") + each("", "roms/", "../")
+    name = each("new", "junk", "roms", "shelf", ".", "..") + each("", "/")
+    out = folder + name
+    result = run_command("encode art -o {out} -p preview")
+    if is_folder("{folder}.") and not is_folder(out) and not out.ends_with("/") {
+      expect result == CommandResult { stdout: "50 bytes, every pixel is exact\n" }
+      expect run_command("decode {out} -p decoded") == CommandResult {}
+      expect read_file_bytes("preview") == art() and read_file_bytes("decoded") == art()
+    } else {
+      expect result.exit_code == 3 and result.stdout == "" and result.stderr.contains(out)
+      expect all_files() == before
+    }
   })
 }
 
