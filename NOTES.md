@@ -19,6 +19,9 @@
 6. My artwork is never overwritten, and a damaged file gets a message and not a crash.
 7. The dimming is in the display bytes. At a brightness of 100, or without the option, the bytes, the
    preview and the report are those of the artwork as I supplied it.
+8. When `--out` names a folder, ends in a slash or lies in a folder that doesn't exist, all my files are
+   left as they were, and no file or folder is made.
+9. A preview is never left beside bytes that it contradicts, wherever a run stops.
 
 ## Other rules
 - Lettering in a color that falls between the display's levels is refused, and never rounded.
@@ -59,8 +62,10 @@
 - Messages count rows and columns from 0, at a frame's top left. If there are several frames, a
   refusal for a color between levels names the frame too: the first, in the highest row that has one.
 - The same inputs and options always give the same bytes.
-- `encode` empties the preview, replaces the display bytes, and then writes the preview. So a run
-  that fails while it's writing, even for a mistyped `--out`, may leave an empty preview.
+- An `--out` that's a link is judged by where it leads. One that can't be looked at, such as a loop of
+  links or a name that's too long, counts as mistyped.
+- An input or a preview that's inside a folder given as `--out`, and is a link that leads out of it, is
+  denied by the program's limits. The exit code is then 2 and not 3, and nothing is written.
 - Runs take no lock. If two write the same files at once, both can succeed and leave one's bytes
   beside the other's preview.
 - If the report can't be printed, the exit code is 101, though both outputs have been saved.

@@ -23,6 +23,11 @@ for the whole screen, there would be fringes on 1445.
 Pictures are binary PPM or PGM files, with samples from 0 to 255. The exit code is 1 if the picture
 is refused because of its lettering, 2 for a bad option or input, and 3 if an output can't be written.
 
+If `--out` names a folder, ends in a slash or lies in a folder that doesn't exist, the exit code is 3,
+and no file is changed or made. A bad option or input, or refused lettering, is reported ahead of that.
+**Any other failure to write, such as a full disk, may leave an empty preview.** `decode` can draw it
+again from the display bytes.
+
 On four cores, the demo at 1600 x 1200 takes 0.12 s, and 1920 x 1080 of pure noise takes 0.8 s.
 
 ## Screens that blink
@@ -118,7 +123,8 @@ frame 0's codes, so the frames can be shown in any order.
 - **Writing.** `encode` empties the `--preview` file, saves the bytes to `--out`, and then saves their
   preview. It stops at the first step that fails, which can leave the preview empty. It has done all
   three if it succeeds, and it changes no other file. Neither command saves over an input, or one output
-  over the other. The report isn't printed if an output goes to standard output.
+  over the other. Nothing is saved until `--out` has passed the check for a mistyped name, though which
+  names that refuses is only tested. The report isn't printed if an output goes to standard output.
 - **Crashes.** Nothing makes the program panic, short of running out of memory. Encoding and both
   readers always finish.
 
@@ -138,6 +144,7 @@ src/proofs/.
   pattern.
 - The zeros that pad a row, and the figures in the report, which are measured against the dimmed artwork.
 - The messages and exit codes, including which reason, row, frame and count a refusal names.
+- An `--out` that names a folder, ends in a slash or lies in a missing folder is recognized as mistyped.
 - A command succeeds when its files and lettering are sound.
 - An option that's given twice, such as a second mask, is refused.
 - Leaving out `--brightness` is the same as giving 100.

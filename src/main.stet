@@ -2,8 +2,10 @@
 must not panic
 
 import cli
+import file_details
 import io
 import system
+import unix { FileInfo }
 import ./animation { FrameCount }
 import ./artwork { Artwork, has_colors_of, has_marks_of, has_no_marks }
 import ./dimming { Brightness }
@@ -78,20 +80,49 @@ claim before decode(path, preview) {
 }
 
 fn bad_input(message: Str) -> Failure { Failure { problem: :bad_input, message } }
+fn write_failed(message: Str) -> Failure { Failure { problem: :write_failed, message } }
 
 fn read_file(path: Path) -> List<u8> {
   io.read(path) catch e { fail bad_input(e.unquoted()) }
 }
 
 fn save_file(path: Path, bytes: [u8]) {
-  io.save(path, bytes) catch e {
-    fail Failure { problem: :write_failed, message: e.unquoted() }
+  io.save(path, bytes) catch e { fail write_failed(e.unquoted()) }
+}
+
+// Names --out as it was typed, which its Path may not.
+fn bad_out(out: cli.File, error: io.Error) -> Failure {
+  write_failed("{out.text()}: {error.reason}")
+}
+
+// Fails if `path` names a folder, ends in a slash, or lies in a folder that doesn't exist.
+fn check_place_for_file(path: Path) {
+  if io.stat(path) is some(found) {
+    if found.kind is :folder { fail io.error(path, :is_folder) }
+    return
   }
+
+  // The file is new. If `path` is a link, a save makes it where that leads.
+  target = file_details.resolve_link(path)
+  if target.display().ends_with("/") { fail io.error(path, :invalid) }
+
+  // The limits in package.stet don't list the folder, so `io.stat` of it would be denied.
+  if FileInfo.open_parent(target, :read) is :failed(reason) { fail io.error(path, reason) }
 }
 
 fn check_distinct(output: Path, other: Path) {
   is_same = io.is_same_file(output, other) catch e { fail bad_input(e.unquoted()) }
   if is_same { fail bad_input("{output} would overwrite {other}") }
+}
+
+fn check_spares_inputs(output: Path, art: Path, mask: Path?) {
+  check_distinct(output, art)
+  if mask is some(path) { check_distinct(output, path) }
+}
+
+fn error_looking_at(path: Path) -> io.Error? {
+  _ = io.stat(path) catch e { return e }
+  none
 }
 
 // If the system can't say, it's safer to do without the report than to spoil an output.
@@ -106,9 +137,11 @@ fn read_picture(path: Path) -> Picture {
 }
 
 // Two files can't be replaced at once. So the preview is emptied first, and a run that stops
-// partway never leaves an old preview beside new bytes.
-fn save_encoding(encoding: Encoding, out: Path, preview: Path) {
+// partway never leaves an old preview beside new bytes. A mistyped --out is caught before that.
+fn save_encoding(encoding: Encoding, options: Encode) {
+  (out, preview) = (options.out.path(), options.preview.path())
   check_distinct(preview, out)
+  check_place_for_file(out) catch e { fail bad_out(options.out, e) }
   save_file(preview, [])
   check_distinct(preview, out)  // Two names for a new file can't be told apart until it exists.
   save_file(out, encoding.bytes)
@@ -140,6 +173,9 @@ fn encode(art: Path, options: Encode) {
   // Nothing is written for a picture that's refused.
   claim before io.save(_, _, _) { encoder.encode returned _ }
   claim never uses files except [files.read, io.save]
+
+  // Nor is anything written until a place has been found for the bytes.
+  claim before io.save(_, _, _) { check_place_for_file(out_path) returned _ }
 
   // The preview is emptied, then the bytes are saved, and then their preview is. Each of those
   // comes only once the one before has succeeded, and is durable.
@@ -174,10 +210,12 @@ fn encode(art: Path, options: Encode) {
   }
 
   (mask, out, preview) = (options.lettering?.path(), options.out.path(), options.preview.path())
-  for output in [out, preview] {
-    check_distinct(output, art)
-    if mask is some(path) { check_distinct(output, path) }
-  }
+
+  // An --out that can't be looked at, such as a link to a folder above it, can't be compared with
+  // the inputs. Like any other mistake in it, that's reported only if they're sound.
+  out_error = error_looking_at(out)
+  if out_error is none { check_spares_inputs(out, art, mask) }
+  check_spares_inputs(preview, art, mask)
 
   source = read_picture(art)
   marked = artwork.in_frames(read_marks(source, mask), options.frames) else fail bad_input(
@@ -190,7 +228,8 @@ fn encode(art: Path, options: Encode) {
     fail Failure { problem: :refused, message: "{art} is refused: {refusal}" }
   }
 
-  save_encoding(encoding, out, preview)
+  if out_error is some(error) { fail bad_out(options.out, error) }
+  save_encoding(encoding, options)
   if may_be_standard_output(out) or may_be_standard_output(preview) { return }
   dimmed = dimming.apply(marked, options.brightness)
   Console.print("{encoding.bytes.size} bytes, {quality.measure(dimmed, encoding.preview)}")

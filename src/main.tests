@@ -162,6 +162,27 @@ test "however --out is spelled, it's written if a file can go there, or else not
   })
 }
 
+test "a bad option, a bad input or a refusal outranks a mistyped --out" with scenarios {
+  with_tool(() => {
+    write_file("roms/list.txt", "title\n")
+    write_file("odd", concat(["P6 1 1 255 ", [1, 1, 1]]))
+    write_mask(1, 1)
+    file_details.make_symlink("loop", "loop")
+    before = all_files()
+    out = each("roms", "lost/out", "junk/out", "new/", "loop/out")
+    (arguments, exit_code) = each(
+      ("art -p preview --changes 17", 2),
+      ("art -p preview --frames 2", 2),
+      ("art -p art", 2),
+      ("junk -p preview", 2),
+      ("odd -l mask -p preview", 1),
+    )
+
+    expect run_command("encode {arguments} -o {out}").exit_code == exit_code
+    expect all_files() == before
+  })
+}
+
 fn write_mask(width: Int, height: Int) {
   write_file("mask", concat(["P5 {width} {height} 255 ", List.filled(width * height, u8(1))]))
 }

@@ -44,6 +44,29 @@ ln -s new.ppm dangling
 expect_exit 2 "$PROGRAM" encode red.ppm --out dangling --preview new.ppm
 expect_text err 'new.ppm would overwrite dangling'
 
+# A mistyped --out changes nothing. Only the built program has real links, and is held to its limits.
+mkdir roms
+ln -s roms shelf
+ln -s rom/out.hac stray
+ln -s rom/ stray_folder
+cp red.ppm earlier.ppm
+names=$(ls -AR)
+for name in rom/out.hac roms rom/ roms/ red.ppm/ red.ppm/out.hac rom/../out.hac shelf stray \
+    stray/out.hac stray_folder shelf/.. here /dev/stdout/; do
+  for preview in earlier.ppm unmade.ppm; do
+    expect_exit 3 "$PROGRAM" encode red.ppm --out "$name" --preview "$preview"
+    expect_text err "hac: $name: "
+    cmp red.ppm earlier.ppm
+    [ "$(ls -AR)" = "$names" ] || { echo "--out $name made or removed a file"; exit 1; }
+  done
+done
+
+# A link can still lead to a file that's yet to be made.
+ln -s roms/linked.hac pending
+expect_exit 0 "$PROGRAM" encode red.ppm --out pending --preview earlier.ppm
+expect_exit 0 "$PROGRAM" encode red.ppm --out shelf/new.hac --preview earlier.ppm
+cmp roms/linked.hac roms/new.hac
+
 # An output that's sent to a standard stream has just what its file would have.
 expect_exit 0 "$PROGRAM" encode red.ppm --out plain.hac --preview plain.ppm
 expect_text out 'every pixel is exact'
