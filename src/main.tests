@@ -258,6 +258,24 @@ test "a refusal doesn't blame the hardware for lettering that it can show" with 
   })
 }
 
+test "a refusal's advice covers lettering that has no gaps, but a one-pixel margin" with scenarios {
+  with_tool(() => {
+    inks = [0x170, 0x470, 0x770].flat_map(base => List.filled_by(6, n => base + n + 1))
+    write_file("narrow", ppm_of(3, inks.flat_map(ink => [0, ink, ink])))
+    write_marks(3, List.filled_by(3 * 18, i => u8(i % 3 >= 1)))
+    expect run_command("encode narrow -l mask -c 0 -o out -p preview") == failed(
+      1,
+      "narrow is refused: no palettes were found for the lettering from row 1 down, though there "
+        + "may be some. Try widening its one-pixel gaps, and any one-pixel left margin, to two pixels",
+    )
+
+    write_file("wide", ppm_of(4, inks.flat_map(ink => [ink & 0xf00, ink & 0xff0, ink, ink])))
+    write_marks(4, List.filled_by(4 * 18, i => u8(i % 4 >= 2)))
+    expect run_command("encode wide -l mask -c 0 -o out -p preview")
+      == CommandResult { stdout: "95 bytes, every pixel is exact\n" }
+  })
+}
+
 test "a mask has to be the artwork's size, and isn't overwritten" with scenarios {
   with_tool(() => {
     write_mask(1, 2)
