@@ -1,3 +1,4 @@
+import random
 import ./color { Level }
 import ./display { Side }
 
@@ -73,6 +74,50 @@ test "colors are loaded early for a row that needs more than it can change" {
   needs: List<List<Color>> = [[gray(0)], [], [], [gray(1), gray(2), gray(3)]]
   expect schedule(needs, 3, 1).map(held => held.size) == [1, 1, 2, 3]
   expect schedule(needs, 3, 0) fails :too_few_changes(0)
+}
+
+fn random_letter(edit rng: random.Rng) -> Pixel {
+  letter([Level(rng.below(16)), Level(rng.below(16)), Level(rng.below(16))])
+}
+
+fn padded(rows: [List<Pixel>]) -> Artwork {
+  width = rows.map(row => row.size).max() else 1
+  Artwork { width: Side(width), rows: rows.map(row => row + List.filled(width - row.size, free)) }
+}
+
+// Makes the changes that the advice names, and no others.
+fn follow_advice(row: [Pixel], advice: Str) -> List<Pixel> {
+  var widened = List<Pixel>()
+  for x, pixel in row {
+    widened.push(pixel)
+    if pixel.is_lettering or not is_lettering_at(row, x + 1) { continue }
+    if is_lettering_at(row, x - 1) and advice.contains("one-pixel gaps") { widened.push(free) }
+    if x == 0 and advice.contains("one-pixel left margin") { widened.push(free) }
+  }
+
+  widened
+}
+
+fn is_lettering_at(row: [Pixel], x: Int) -> Bool { row.get(x)?.is_lettering == true }
+
+// Each row has a margin, a stroke, a gap and another stroke.
+test "lettering for which no palettes were found is accepted once the advice is followed" (
+  seed: u32,
+) {
+  var rng = random.new(seed)
+  (margin, gap, change_limit) = (each(0..=2), each(0..=2), each(0, 1))
+  rows = List.filled_by(24, _ => {
+    List.filled(margin, free)
+      + [random_letter(edit rng)]
+      + List.filled(gap, free)
+      + [random_letter(edit rng)]
+  })
+
+  _ = reserve(padded(rows), change_limit) catch refusal {
+    if refusal is not :not_found(_) { return }
+    widened = rows.map(row => follow_advice(row, "{refusal}"))
+    expect reserve(padded(widened), change_limit) succeeds
+  }
 }
 
 // In this small world there are six colors, and a set of them is a mask.
