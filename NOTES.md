@@ -30,9 +30,10 @@
   all three channels, needs an entry within one channel of its color. It shares an entry that its row
   already needs in any frame, or else gets one of its own, frame by frame and from left to right. It
   doesn't share one that only other rows need, and no search is made for a third color that would
-  serve several such pixels. The message then says that no palettes were found, and suggests wider
-  gaps. Text with one-pixel gaps can meet this: letters in four alternating gradients do with
-  `--changes 1`, and 50 letters in unrelated colors sometimes do by default.
+  serve several such pixels. The message then says that no palettes were found, and ends "Try widening
+  its one-pixel gaps, and any one-pixel left margin, to two pixels". Text with one-pixel gaps can meet
+  this: letters in four alternating gradients do with `--changes 1`, and 50 letters in unrelated colors
+  sometimes do by default.
 - `--brightness P` is a whole number from 0 to 100. Otherwise the exit code is 2, and nothing is
   written.
 - Outside the lettering, a sample s is dimmed to s x P / 100, rounded to the nearest whole number, with

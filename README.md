@@ -140,6 +140,8 @@ src/proofs/.
 - The palettes are good, and serve every frame's dimmed artwork. They're planned from estimates, so they
   may not be the best.
 - Lettering after a one-pixel gap shares an entry that its row already needs, as NOTES.md describes.
+- If no palettes were found, widening the gaps and the margin as the message says gets the lettering
+  accepted.
 - The dither keeps each shade the same on average, and so keeps the dimming. Every frame gets the same
   pattern.
 - The zeros that pad a row, and the figures in the report, which are measured against the dimmed artwork.

@@ -32,7 +32,7 @@ pub Refusal is Shown {
       :too_few_changes(y) => "the lettering from row {y} down calls for new palette colors "
         + "faster than they can be changed"
       :not_found(y) => "no palettes were found for the lettering from row {y} down, though there "
-        + "may be some. Try widening its one-pixel gaps to two pixels"
+        + "may be some. Try widening its one-pixel gaps, and any one-pixel left margin, to two pixels"
     }
   }
 }

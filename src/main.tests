@@ -253,7 +253,7 @@ test "a refusal doesn't blame the hardware for lettering that it can show" with 
     expect run_command("encode strokes -l mask -o out -p preview -c 0") == failed(
       1,
       "strokes is refused: no palettes were found for the lettering from row 3 down, though "
-        + "there may be some. Try widening its one-pixel gaps to two pixels",
+        + "there may be some. Try widening its one-pixel gaps, and any one-pixel left margin, to two pixels",
     )
   })
 }
