@@ -296,6 +296,7 @@ test "an option that's given twice is refused, so no mask is passed over" with s
       ("--changes", "--changes 16"),
       ("--frames", "--frames 1 --frames 1"),
       ("--brightness", "--brightness 50 --brightness 50"),
+      ("--dither", "--dither --dither"),
       ("--out", "--out other"),
       ("--preview", "--preview other"),
     )
