@@ -307,6 +307,47 @@ test "an option that's given twice is refused, so no mask is passed over" with s
   })
 }
 
+// Returns the long name of each option in a command's help, with a good value if it takes one.
+fn options_of(command: Str) -> List<(Text, Text)> {
+  var options = List<(Text, Text)>()
+  for line in run_command("{command} --help").stdout.lines() {
+    (_, some(rest)) = line.cut_text("--") else continue
+    (usage, _) = rest.cut_text("  ")
+    (name, value) = usage.cut(' ')
+    if name == "help" { continue }
+    options.push(
+      (
+        "--{name}",
+        match value {
+          none => ""
+          some("FILE") => "new.{name}"
+          some("MASK") => "art"
+          some(_) => "1"
+        },
+      )
+    )
+  }
+
+  options
+}
+
+test "every option in the help is refused if it's given twice, wherever the two stand"
+    with scenarios {
+  with_tool(() => {
+    (command, input) = each(("encode", "art"), ("decode", "two.hac"))
+    options = options_of(command)
+    var arguments = options.map(((name, value)) => "{name} {value}") + [input]
+    before = all_files()
+
+    repeated = each(0..options.size)
+    again = arguments.remove(repeated)
+    for _ in 0..2 { arguments.insert(each(0..=arguments.size), again) }
+    expect run_command("{command} {arguments.join(" ")}")
+      == failed(2, "{options[repeated].0} was given twice (see --help)")
+    expect all_files() == before
+  })
+}
+
 test "--dither mixes the two levels beside a shade" with scenarios {
   with_tool(() => {
     header = "P6\n2 1\n255\n"
