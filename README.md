@@ -148,7 +148,7 @@ src/proofs/.
 - The messages and exit codes, including which reason, row, frame and count a refusal names.
 - An `--out` that names a folder, ends in a slash or lies in a missing folder is recognized as mistyped.
 - A command succeeds when its files and lettering are sound.
-- An option that's given twice, such as a second mask, is refused.
+- An option that's given twice, such as a second mask or a second `--dither`, is refused.
 - Leaving out `--brightness` is the same as giving 100.
 - Links to an input are recognized as that input.
 - A run that's stopped partway, or loses power, never leaves a preview that contradicts the bytes

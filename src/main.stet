@@ -256,8 +256,20 @@ fn decode(path: Path, preview: Path) {
   save_file(preview, picture.of_animation(screen).to_ppm())
 }
 
+// `reject_repeats` lets a flag through, and the help would say that a List of them can be repeated.
+// So this counts the words. `cli.read` takes neither `--` nor a flag as an option's value.
+fn is_repeated(flag: Str) -> Bool {
+  words = Env.args()
+  options_end = words.find_where(word => word == "--") else words.size
+  words[..options_end].count(word => word == flag) > 1
+}
+
 fn main() -> u8 {
   command = cli.read<Command>("hac", reject_repeats: true) catch e { return cli.report(e) }
+  if is_repeated("--dither") {
+    return cli.report(cli.invalid("hac", "--dither was given twice"))
+  }
+
   {
     match command {
       :encode(art, options) => encode(art.path(), options)

@@ -348,6 +348,26 @@ test "every option in the help is refused if it's given twice, wherever the two 
   })
 }
 
+test "a file can be called --dither" with scenarios {
+  with_tool(() => {
+    write_file("--dither", art())
+    expect run_command(
+      each(
+        "encode -o out -p preview --dither -- --dither",
+        "encode art -o out --preview=--dither --dither",
+      )
+    ) == CommandResult { stdout: "50 bytes, every pixel is exact\n" }
+  })
+}
+
+test "--help is answered in spite of a repeated --dither, and doesn't invite one" with scenarios {
+  with_tool(() => {
+    help = run_command("encode --help")
+    expect help.exit_code == 0 and not help.stdout.contains("repeat")
+    expect run_command("encode art -o out -p preview --dither --dither --help") == help
+  })
+}
+
 test "--dither mixes the two levels beside a shade" with scenarios {
   with_tool(() => {
     header = "P6\n2 1\n255\n"
