@@ -1,12 +1,5 @@
 # Notes
 
-## Open questions
-- **Should `--brightness` dim the lettering too?** It doesn't. The ticket dims the artwork and doesn't
-  mention lettering, while SPEC.md and rule 3 say that lettering has exactly its supplied color. So
-  bright lettering stays bright, even at 0, and can still burn in. To dim it, supply it in darker
-  colors or leave it out of the mask. If the option is to dim it, rule 3 has to change, and say what
-  becomes of a dimmed color that falls between the display's levels, as most do.
-
 ## Rules that must always hold
 1. No row of any frame changes more palette entries than the hardware allows.
 2. The preview is exactly what the display shows for each frame of the bytes that were written.
