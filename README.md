@@ -1,34 +1,48 @@
 # Hold-and-Change Picture Encoder
 
-`hac` fits artwork to a display with six bits per pixel, where each pixel either picks a palette
-color or changes one channel of its neighbor. It plans the few palette changes that each row is
-allowed, searches for the codes with the least error, and writes the display bytes and a preview.
+`hac` turns artwork into a title screen for an arcade cabinet. The cabinet's display is cheap, and has
+only six bits for each pixel. A pixel either picks one of 16 palette colors, or holds the color of its
+left neighbor and changes its red, green or blue. Only a few palette colors can be changed between rows.
+
+So a sharp edge can take up to three pixels to reach its color, and the pixels on the way look wrong.
+Such a pixel is called a *fringe*. `hac` plans the palette changes to keep fringes rare, and finds the
+best code for each pixel. It writes the bytes for the display, and a preview of what they'll show.
+
+Some pixels, such as those of the game's name, mustn't be even slightly wrong. They're called
+*lettering*, and you mark them in a second picture, the *mask*. Lettering is shown in exactly the colors
+that you supplied, or else the picture is refused.
+
+## Encoding a title screen
+Run these commands from the top of the project. They build the program, draw a demo and its mask, encode
+the demo, and then draw the preview again from the display bytes alone.
 
     stet build -o tmp/hac
-    python3 demo/draw_title.py tmp    # draws tmp/title.ppm, and its mask tmp/title.pgm
+    python3 demo/draw_title.py tmp
     tmp/hac encode tmp/title.ppm --lettering tmp/title.pgm --out tmp/title.hac --preview tmp/preview.ppm
     tmp/hac decode tmp/title.hac --preview tmp/again.ppm
 
-`encode` prints `59081 bytes, PSNR 34.22 dB, with fringes on 9 of 76800 pixels`. With one palette
-for the whole screen, there would be fringes on 1445.
+`encode` prints a report of how close the preview is to the artwork:
+
+    59081 bytes, PSNR 34.22 dB, with fringes on 9 of 76800 pixels
+
+PSNR is the peak signal-to-noise ratio, a standard measure of how alike two pictures are, and higher is
+better. A pixel counts as a fringe if its red, green or blue is off by more than 34 out of 255. With one
+palette for the whole screen, the demo would have 1445 of them.
+
+The artwork and the mask are binary PPM or PGM files, with samples from 0 to 255. The display has only
+16 levels of red, green and blue, which are 0x00, 0x11 and so on to 0xff. Lettering has to use those, and
+is refused rather than rounded if it doesn't. The pixels beside it take on whatever fringe it costs to
+keep it exact.
 
 | Option | Meaning |
 |-|-|
-| `--lettering MASK` | A picture of the artwork's size. Where it isn't black, the artwork has to be shown exactly |
-| `--changes N` | How many palette entries the hardware can change between rows, from 0 to 16. It's 3 by default |
-| `--frames F` | How many frames of equal height the artwork and its mask hold, stacked from the top, from 1 to 255 |
-| `--brightness P` | Dims the artwork to P percent, a whole number from 0 to 100. It's 100 by default. Lettering is left alone |
-| `--dither` | Smooths the bands in gradients with a fine pattern. Lettering is left alone |
+| `--lettering MASK` | The mask is a picture of the artwork's size. Any pixel that isn't black in it marks lettering. |
+| `--changes N` | The hardware can change N palette entries between rows, from 0 to 16. The default is 3. |
+| `--frames F` | The artwork and its mask hold F frames, stacked from the top. F is from 1 to 255, and has to divide the height. |
+| `--brightness P` | This dims the artwork to P percent, a whole number from 0 to 100. The default is 100. |
+| `--dither` | This smooths the bands in gradients with a fine pattern, and leaves lettering alone. |
 
-Pictures are binary PPM or PGM files, with samples from 0 to 255. The exit code is 1 if the picture
-is refused because of its lettering, 2 for a bad option or input, and 3 if an output can't be written.
-
-If `--out` names a folder, ends in a slash or lies in a folder that doesn't exist, the exit code is 3,
-and no file is changed or made. A bad option or input, or refused lettering, is reported ahead of that.
-**Any other failure to write, such as a full disk, may leave an empty preview.** `decode` can draw it
-again from the display bytes.
-
-On four cores, the demo at 1600 x 1200 takes 0.12 s, and 1920 x 1080 of pure noise takes 0.8 s.
+Each option can be given only once, so all the lettering goes in one mask.
 
 ## Screens that blink
 The demo also draws tmp/blink.ppm and its mask. They stack two frames, with INSERT COIN and then
@@ -37,26 +51,125 @@ without it.
     tmp/hac encode tmp/blink.ppm --frames 2 --lettering tmp/blink.pgm --out tmp/blink.hac --preview tmp/preview.ppm
     tmp/hac decode tmp/blink.hac --preview tmp/again.ppm
 
-`encode` prints `62472 bytes, PSNR 34.21 dB, with fringes on 18 of 153600 pixels`, and the preview
-stacks the frames as the artwork does. The frames share their palettes, and the second stores only the
-14 rows of INSERT COIN, so it adds 3,391 bytes. Nothing flickers: a pixel can only differ between frames
-if it's within two columns of one that you changed in its row.
+`encode` prints `62472 bytes, PSNR 34.21 dB, with fringes on 18 of 153600 pixels`, which counts both
+frames, and the preview stacks them as the artwork does. The frames share their palettes, and the second
+stores only the 14 rows of INSERT COIN, so it adds 3,391 bytes. Nothing flickers: a pixel can only differ
+between frames if it's within two columns of one that you changed in its row. The others are *still*.
 
 ## Turning down the brightness
 Bright artwork burns into a monitor. This dims the demo to 70 percent:
 
     tmp/hac encode tmp/title.ppm --brightness 70 --lettering tmp/title.pgm --out tmp/dim.hac --preview tmp/dim.ppm
 
-`encode` prints `59081 bytes, PSNR 33.85 dB, with fringes on 0 of 76800 pixels`, which measures the
-preview against the dimmed artwork. The display bytes are the same size at every brightness, so one ROM
-layout does for every monitor. Every frame is dimmed alike, and `--dither` adds its pattern afterward.
+`encode` prints `59081 bytes, PSNR 33.85 dB, with fringes on 0 of 76800 pixels`. The report measures the
+preview against the dimmed artwork, without any dither. The display bytes are the same size at every
+brightness, so one ROM layout does for every monitor. Every frame is dimmed alike, and `--dither` adds
+its pattern afterward.
 
-**Lettering isn't dimmed,** since it always has exactly the color that you supplied. For dimmer
-lettering, supply it in darker colors, or leave it out of the mask.
+**Lettering isn't dimmed,** so it can still burn in. For dimmer lettering, supply it in darker colors, or
+leave it out of the mask. Nor does dimming put a cap on the other pixels. One can come out brighter than
+you supplied it, and one beside lettering can be lit even at 0.
 
-## The display
-Red, green and blue each have 16 levels: 0x00, 0x11 and so on to 0xff. Lettering has to use those.
-The palette has 16 entries. Each row starts from black, and has a code for each pixel:
+## When something goes wrong
+| Exit code | Meaning |
+|-|-|
+| 1 | The picture is refused because of its lettering. Nothing is written. |
+| 2 | An option or an input is bad. Neither the display bytes nor their preview is written. |
+| 3 | An output can't be written. |
+| 101 | The report can't be printed, though both outputs have been saved. |
+
+An `--out` is *mistyped* if it names a folder, ends in a slash or lies in a folder that doesn't exist.
+The exit code is then 3, and no file is changed or made. A bad option or input, or refused lettering, is
+reported ahead of that. **Any other failure to write, such as a full disk, may leave an empty preview.**
+`decode` can draw it again from the display bytes.
+
+## Limits
+The palettes are planned from estimates, so they may not be the best. Artwork that the display could
+show exactly can still get a few fringes, unless you mark it all as lettering. More changes can even be
+worse than none, as they were for diagonal stripes in 24 colors.
+
+On four cores, the demo at 1600 x 1200 takes 0.12 s, and 1920 x 1080 of pure noise takes 0.8 s. Both
+commands hold the whole picture in memory, and `decode` has no limit of its own on a stack's size.
+
+## What's proved
+Stet's prover has checked these rules for every input and every brightness. None of them relies on a
+check at run time.
+
+**What the display shows**
+- In every frame, every pixel of lettering has exactly the color that you supplied. Otherwise the picture
+  is refused, and nothing is written.
+- No row changes more palette entries than you allowed, and all frames make the same changes.
+- A still pixel has the same color in every frame. Two frames with the same artwork and lettering in a
+  row show that row alike.
+- The preview, from either command, is what the display shows for each frame of the bytes. Each row
+  starts from black.
+
+**How close it comes**
+- The encoder aims at the dimmed artwork, which is dithered first if you ask for that.
+- Outside the lettering, a dimmed sample is P percent of the supplied one, rounded to the nearest whole
+  number, with a half going up. So 100 changes nothing.
+- With the palettes that were chosen, no codes with exact lettering bring the first frame closer to that
+  aim. NOTES.md says how the error is measured.
+- A later frame is as close as it can be while it also keeps the still pixels.
+
+**What's refused**
+- Lettering is only called impossible if the display can't show it with that many changes.
+- The one other refusal says "no palettes were found". It can turn away lettering that the display could
+  show, but only under the one-pixel gap rule in NOTES.md.
+- Even under that rule, lettering is accepted if there are changes and entries enough to give each pixel
+  that the rule covers an entry of its own color.
+- Keeping pixels still is never a reason to refuse.
+
+**The display bytes**
+- They're well formed, and have the change limit and the number of frames that you asked for.
+- A later frame stores exactly the rows whose artwork or lettering, as supplied, differs from the first's.
+- Their size is the same at every brightness.
+
+**Reading and writing files**
+- A picture or a file of display bytes is accepted exactly if it's well formed, and each value is taken
+  from the place that the format gives.
+- For pictures, that's stricter than Netpbm. A file holds just one, its header gives 255 as the top
+  sample, and no comment comes straight after that 255.
+- `encode` empties the preview, saves the bytes, and then saves their preview. It stops at the first step
+  that fails, has done all three if it succeeds, and changes no other file.
+- Nothing is saved until `--out` has passed the check for a mistyped name.
+- Neither command saves over an input, or one output over the other.
+- The report isn't printed if an output goes to standard output.
+
+**Crashes**
+- Nothing makes the program panic, short of running out of memory.
+- Encoding and both readers always finish.
+
+### Where the proofs stop
+The proofs rely on Stet's library for parsing the command line, reading and saving a file, printing,
+telling whether two names are one file, and sharing rows among the cores. They don't cover another
+program, or a second run, changing the files during a run.
+
+They take the display and the formats to be as the spec functions at the ends of display.stet,
+animation.stet, frame_file.stet and picture.stet describe them. test/hardware.py compares the display
+with a second model. The main promises are defined at the end of encoder.stet, and the lemmas are in
+src/proofs/.
+
+## What's only tested
+- The palettes are good, and serve every frame's dimmed artwork.
+- Lettering shares palette entries as the one-pixel gap rule says.
+- If no palettes were found, following the message's advice gets the lettering accepted.
+- The dither keeps each shade the same on average, and so keeps the dimming. Every frame gets the same
+  pattern.
+- The figures in the report are right, and rows are padded with zeros.
+- The messages and exit codes are right, including which reason, row, frame and count a refusal names.
+- The check of `--out` recognizes the names that are mistyped.
+- A link to an input is recognized as that input.
+- A command succeeds when its files and lettering are sound.
+- An option that's given twice is refused.
+- Leaving out `--brightness` is the same as giving 100.
+- A run that's stopped partway, or loses power, never leaves a preview that contradicts the bytes
+  beside it. Only the order of the saves is proved.
+
+To check it all yourself, run `stet prove --thorough`, and then `stet test --thorough --scripts`.
+
+## The format of the display bytes
+Each row starts from black, and has a code for each pixel:
 
 | Code | The pixel is |
 |-|-|
@@ -87,71 +200,3 @@ Two frames or more are laid out like this:
 
 Every frame starts from the first palette, and makes frame 0's writes. A row that it doesn't store has
 frame 0's codes, so the frames can be shown in any order.
-
-## What's proved, and what isn't
-**Proved,** for every input and every brightness
-- **Lettering.** In every frame of the preview, every pixel that the mask marks has exactly the color
-  that you supplied. Otherwise the picture is refused, and nothing is written.
-- **No flicker.** A still pixel has the same color in every frame of the preview. A pixel is still if
-  you changed neither the color nor the mark of any pixel within two columns of it in its row, itself
-  included. Two frames with the same artwork and lettering in a row show that row alike.
-- **Changes.** The header has the limit that was asked for, and no row changes more palette entries
-  than that. All frames make the same writes.
-- **The preview** is the PPM of what the display shows for each frame of the bytes, stacked from the
-  top, with each row starting from black. That goes for `decode` too.
-- **Frames.** The bytes have as many frames as were asked for. A later one stores exactly the rows whose
-  artwork or lettering, as supplied, differs from frame 0's.
-- **Brightness.** The dimmed artwork is what the encoder aims at. Outside the lettering, each of its
-  samples is P percent of the supplied one, rounded to the nearest whole number, with a half going up.
-  So at 100 it's the artwork that you supplied. The size of the display bytes is the same at every
-  brightness. This puts no cap on what the display shows: a pixel can come out brighter than you
-  supplied it, and one beside lettering can be lit even at 0.
-- **Refusals.** A picture's lettering is only refused if the display can't show it with that change
-  limit, or else with the message "no palettes were found". That message can refuse lettering that the
-  display could show, but only if some of it comes after a one-pixel gap and differs in all three
-  channels from the lettering before the gap. The row's start counts as black lettering. Even then, it's
-  accepted if there are changes and entries enough to give each such pixel an entry of its own color.
-  Keeping pixels still is never a reason to refuse.
-- **Error.** With the palettes that were chosen, frame 0 is as close to the dimmed artwork as any codes
-  with exact lettering can be. A later frame is as close as it can be while it also keeps the still
-  pixels. NOTES.md says how error is measured. With `--dither`, the aim is the dimmed artwork once it's
-  dithered, and what the dither does outside the lettering is only tested.
-- **Reading.** A picture or a file of display bytes is accepted exactly if it's well formed, and each
-  sample, write and code is taken from the place that the format gives. The encoder's bytes are well
-  formed. For pictures, that's stricter than Netpbm: a file holds just one, its header gives 255 as the
-  top sample, and no comment comes straight after that 255.
-- **Writing.** `encode` empties the `--preview` file, saves the bytes to `--out`, and then saves their
-  preview. It stops at the first step that fails, which can leave the preview empty. It has done all
-  three if it succeeds, and it changes no other file. Neither command saves over an input, or one output
-  over the other. Nothing is saved until `--out` has passed the check for a mistyped name, though which
-  names that refuses is only tested. The report isn't printed if an output goes to standard output.
-- **Crashes.** Nothing makes the program panic, short of running out of memory. Encoding and both
-  readers always finish.
-
-**Where the proofs stop.** They rely on Stet's library for parsing the command line, reading and saving
-a file, printing, telling whether two names are one file, and sharing rows among the cores. If the report
-can't be printed, the exit code is 101, though both outputs have been saved. The proofs don't cover
-another program, or a second run, changing the files during a run. The display and the formats are as
-the spec functions at the ends of display.stet, animation.stet, frame_file.stet and picture.stet
-describe them, and test/hardware.py compares the display with a second model. The lemmas are in
-src/proofs/.
-
-**Only tested**
-- The palettes are good, and serve every frame's dimmed artwork. They're planned from estimates, so they
-  may not be the best.
-- Lettering after a one-pixel gap shares an entry that its row already needs, as NOTES.md describes.
-- If no palettes were found, widening the gaps and the margin as the message says gets the lettering
-  accepted.
-- The dither keeps each shade the same on average, and so keeps the dimming. Every frame gets the same
-  pattern.
-- The zeros that pad a row, and the figures in the report, which are measured against the dimmed artwork.
-- The messages and exit codes, including which reason, row, frame and count a refusal names.
-- An `--out` that names a folder, ends in a slash or lies in a missing folder is recognized as mistyped.
-- A command succeeds when its files and lettering are sound.
-- An option that's given twice, such as a second mask or a second `--dither`, is refused.
-- Leaving out `--brightness` is the same as giving 100.
-- Links to an input are recognized as that input.
-- A run that's stopped partway, or loses power, never leaves a preview that contradicts the bytes
-  beside it. Only the order of the saves is proved.
-
-None of these rules relies on a check at run time.
