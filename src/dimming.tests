@@ -1,3 +1,5 @@
+import ./helpers { letter }
+
 test dim {
   68, 50   => 34
   33, 50   => 17
@@ -10,7 +12,7 @@ test dim {
 
 test "every frame is dimmed alike, apart from its lettering" {
   (bright, dark) = (Pixel { rgb: [68, 33, 255] }, Pixel { rgb: [34, 17, 128] })
-  ink = Pixel { rgb: [68, 34, 255], is_lettering: true }
+  ink = letter([4, 2, 15])
   art = Artwork { width: 2, rows: [[bright, ink], [ink, bright]], frame_count: 2 }
   expect apply(art, 50) == Artwork { ..art, rows: [[dark, ink], [ink, dark]] }
   expect apply(art, 100) == art

@@ -1,7 +1,8 @@
 import random
 import ./artwork { Pixel }
-import ./color { Level, black, to_rgb }
+import ./color { Level, black }
 import ./display { Side, black_palette }
+import ./helpers { art_of, letter, random_color }
 
 test "spare writes store a color that's already there" {
   var palette = black_palette
@@ -19,10 +20,6 @@ test "artwork that changes one channel at a time is shown exactly" {
   }
 
   expect encode(artwork.unmarked(art), each(0, 3, 16)).preview == art
-}
-
-fn random_color(edit rng: random.Rng) -> Color {
-  [Level(rng.below(16)), Level(rng.below(16)), Level(rng.below(16))]
 }
 
 fn expect_exact_lettering(art: Artwork, preview: Picture) {
@@ -75,14 +72,10 @@ test "lettering in 16 colors is exact among noise" (
   seed: u32,
 ) {
   var rng = random.new(seed)
-  inks = List.filled_by(16, _ => to_rgb(random_color(edit rng)))
+  inks = List.filled_by(16, _ => letter(random_color(edit rng)))
   density = rng.float()
   rows = List.filled_by(8, _ => List.filled_by(30, _ => {
-    if rng.chance(density) {
-      Pixel { rgb: inks[rng.below(16)], is_lettering: true }
-    } else {
-      noise(edit rng)
-    }
+    if rng.chance(density) { inks[rng.below(16)] } else { noise(edit rng) }
   }))
 
   art = Artwork { width: 30, rows }
@@ -103,7 +96,7 @@ fn partly_marked(edit rng: random.Rng, frame: Frame, density: F64) -> Artwork {
       if may_be_refused or not rng.chance(density) {
         row.push(noise(edit rng))
       } else {
-        row.push(Pixel { rgb: to_rgb(shown), is_lettering: true })
+        row.push(letter(shown))
         (previous, previous_x) = (shown, x)
       }
     }
@@ -133,13 +126,8 @@ test "lettering that the display has shown is exact among noise, in more than 16
 
 // Each color follows the last after `gap` free pixels.
 fn spaced_row(inks: [Color], gap: Int) -> List<Pixel> {
-  inks.flat_map(ink => {
-    List.filled(gap, Pixel { rgb: [90, 160, 30] })
-      + [Pixel { rgb: to_rgb(ink), is_lettering: true }]
-  })
+  inks.flat_map(ink => List.filled(gap, Pixel { rgb: [90, 160, 30] }) + [letter(ink)])
 }
-
-fn art_of(take rows: List<List<Pixel>>) -> Artwork { Artwork { width: Side(rows[0].size), rows } }
 
 test "after two free pixels, lettering can have every color that there is" {
   inks = List.filled_by(4096, n => {
@@ -190,7 +178,7 @@ test "the case in NOTES.md: an entry is shared within a row, but not between row
 
 // Four frames, each with a few pixels of its own. The third has some of the second's rows.
 fn random_frames(edit rng: random.Rng) -> Artwork {
-  inks = List.filled_by(16, _ => Pixel { rgb: to_rgb(random_color(edit rng)), is_lettering: true })
+  inks = List.filled_by(16, _ => letter(random_color(edit rng)))
   density = rng.float()
   pool = List.filled_by(64, i => if rng.chance(density) { inks[i % 16] } else { noise(edit rng) })
   backdrop = List.filled_by(5, _ => List.filled_by(24, _ => pool[rng.below(64)]))
@@ -286,7 +274,7 @@ test "a row is stored if it was supplied differently, even if the dimming hides 
 test "the two pixels before lettering that blinks make way for it, and no others" {
   dark = List.filled(7, Pixel { rgb: [0; 3] })
   var lit = dark
-  lit[4] = Pixel { rgb: [255; 3], is_lettering: true }
+  lit[4] = letter([15, 15, 15])
   still = motion.still_pixels(Artwork { width: 7, rows: [dark, lit], frame_count: 2 }, 0)
   expect show_row(later_codes(lit, still, [0; 7], black_palette), black_palette)
     == [black, black, [0, 0, 15], [15, 0, 15], [15, 15, 15], black, black]

@@ -1,19 +1,15 @@
 import random
 import ./color { Level }
-import ./display { Side }
+import ./helpers { art_of, letter, random_color }
 
 const free = Pixel { rgb: [1, 2, 3] }
 
-fn letter(shown: Color) -> Pixel { Pixel { rgb: to_rgb(shown), is_lettering: true } }
 fn gray(level: Int) -> Color { [Level(level); 3] }
 
 // Each frame has its row at y, below some free ones.
 fn frames_of(rows: [List<Pixel>], y: Int) -> Artwork {
-  Artwork {
-    width: Side(rows[0].size),
-    rows: rows.flat_map(row => List.filled(y, List.filled(row.size, free)) + [row]),
-    frame_count: rows.size,
-  }
+  stacked = rows.flat_map(row => List.filled(y, List.filled(row.size, free)) + [row])
+  Artwork { ..art_of(stacked), frame_count: rows.size }
 }
 
 fn colors_shared(rows: [List<Pixel>], y: Int) -> List<Color> {
@@ -76,13 +72,9 @@ test "colors are loaded early for a row that needs more than it can change" {
   expect schedule(needs, 3, 0) fails :too_few_changes(0)
 }
 
-fn random_letter(edit rng: random.Rng) -> Pixel {
-  letter([Level(rng.below(16)), Level(rng.below(16)), Level(rng.below(16))])
-}
-
 fn padded(rows: [List<Pixel>]) -> Artwork {
   width = rows.map(row => row.size).max() else 1
-  Artwork { width: Side(width), rows: rows.map(row => row + List.filled(width - row.size, free)) }
+  art_of(rows.map(row => row + List.filled(width - row.size, free)))
 }
 
 // Makes the changes that the advice names, and no others.
@@ -108,9 +100,9 @@ test "lettering for which no palettes were found is accepted once the advice is 
   (margin, gap, change_limit) = (each(0..=2), each(0..=2), each(0, 1))
   rows = List.filled_by(24, _ => {
     List.filled(margin, free)
-      + [random_letter(edit rng)]
+      + [letter(random_color(edit rng))]
       + List.filled(gap, free)
-      + [random_letter(edit rng)]
+      + [letter(random_color(edit rng))]
   })
 
   _ = reserve(padded(rows), change_limit) catch refusal {

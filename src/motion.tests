@@ -1,3 +1,5 @@
+import ./helpers { letter }
+
 const plain = Pixel { rgb: [17, 0, 0] }
 
 // Three frames of two rows. They're alike, but for one pixel in the lower row of one frame.
@@ -26,6 +28,5 @@ test "a row has changed if it differs from frame 0's, and not from the frame bef
 }
 
 test "only still pixels are pinned" {
-  expect pinned([plain, plain], [false, true], [[1, 1, 1], [2, 3, 4]])
-    == [plain, Pixel { rgb: [34, 51, 68], is_lettering: true }]
+  expect pinned([plain, plain], [false, true], [[1, 1, 1], [2, 3, 4]]) == [plain, letter([2, 3, 4])]
 }

@@ -1,19 +1,13 @@
 import random
-import ./color { Level, to_rgb }
-import ./display { Side }
+import ./color { Level }
+import ./helpers { art_of, random_color, scenery }
 
 // Any two of these differ in all three channels.
 fn distinct_color(n: Int) -> Color { [Level(n), Level(15 - n), Level((n + 8) % 16)] }
 
-fn art_of(rows: [List<Color>]) -> Artwork {
-  Artwork {
-    width: Side(rows[0].size),
-    rows: rows.map(row => row.map(shown => Pixel { rgb: to_rgb(shown) })),
-  }
-}
-
 fn plan_freely(rows: [List<Color>], change_limit: ChangeLimit) -> List<Palette> {
-  plan(art_of(rows), List.filled(rows.size, List<Color>()), change_limit)
+  art = art_of(rows.map(row => row.map(scenery)))
+  plan(art, List.filled(rows.size, List<Color>()), change_limit)
 }
 
 test "no palette differs from the one above by more than the limit" (
@@ -21,11 +15,7 @@ test "no palette differs from the one above by more than the limit" (
   seed: u32,
 ) {
   var rng = random.new(seed)
-  rows = List.filled_by(6, _ => List.filled_by(12, _ => nearest([
-    u8(rng.below(256)),
-    u8(rng.below(256)),
-    u8(rng.below(256)),
-  ])))
+  rows = List.filled_by(6, _ => List.filled_by(12, _ => random_color(edit rng)))
   palettes = plan_freely(rows, change_limit)
   expect palettes.size == rows.size
   for y in 1..palettes.size {
@@ -57,7 +47,7 @@ test "a sharp edge is served before a faint one" {
 }
 
 test "a reserved color takes a change and an entry that the artwork would rather have" {
-  row = List.filled_by(16, distinct_color)
+  row = List.filled_by(16, distinct_color).map(scenery)
   palettes = plan(art_of([row, row, row]), [[], [[1, 1, 1]], []], 1)
   expect palettes.map(palette => palette.has([1, 1, 1])) == [false, true, false]
 }
@@ -65,7 +55,7 @@ test "a reserved color takes a change and an entry that the artwork would rather
 test "a palette serves the edges of every frame" {
   inks = List.filled_by(16, distinct_color)
   rows = inks.chunks(4).list().flat_map(part => [List.filled(4, black), copy part])
-  art = Artwork { ..art_of(rows), frame_count: 4 }
+  art = Artwork { ..art_of(rows.map(row => row.map(scenery))), frame_count: 4 }
   palettes = plan(art, [[], []], each(0, 3))
   expect palettes.size == 2 and inks.all(wanted => palettes[1].has(wanted))
 }

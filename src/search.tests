@@ -1,6 +1,7 @@
 import random
-import ./color { Rgb, nearest, to_rgb }
+import ./color { Rgb, nearest }
 import ./display { black_palette, show_row }
+import ./helpers { letter, random_color, scenery }
 
 const unreachable = 1 << 50
 
@@ -53,12 +54,7 @@ fn plain_least_error(pixels: [Pixel], palette: Palette) -> Int {
 // Lettering is moved to the display's levels. If the palette can't show it, there's nothing to
 // compare.
 fn expect_least_error(wanted: [Pixel], palette: Palette) {
-  pixels = wanted.map(pixel => if pixel.is_lettering {
-    Pixel { ..pixel, rgb: to_rgb(nearest(pixel.rgb)) }
-  } else {
-    pixel
-  })
-
+  pixels = wanted.map(pixel => if pixel.is_lettering { letter(nearest(pixel.rgb)) } else { pixel })
   codes = best_codes(pixels, palette)
   expect codes.size == pixels.size
   least = plain_least_error(pixels, palette)
@@ -91,9 +87,7 @@ test "the same holds for long rows of runs, slopes and extremes" {
   }
 
   var palette = black_palette
-  for edit stored in palette[..each(0, 16)] {
-    for edit level in stored { level = Level(rng.below(16)) }
-  }
+  for edit stored in palette[..each(0, 16)] { stored = random_color(edit rng) }
 
   expect_least_error(pixels, palette)
 }
@@ -104,13 +98,11 @@ test "the same holds for long rows of dense lettering" {
   set_time_limit(120s)
   percent = each(50, 75, 90, 100)
   var rng = random.new(percent), palette = black_palette
-  for edit stored in palette[..each(1, 16)] {
-    for edit level in stored { level = Level(rng.below(16)) }
-  }
+  for edit stored in palette[..each(1, 16)] { stored = random_color(edit rng) }
 
   drawn = List.filled_by(600, _ => Code(rng.below(64)))
   pixels = show_row(drawn, palette).map(shown => if rng.below(100) < percent {
-    Pixel { rgb: to_rgb(shown), is_lettering: true }
+    letter(shown)
   } else {
     Pixel { rgb: [u8(255 * rng.below(2)), u8(255 * rng.below(2)), u8(255 * rng.below(2))] }
   })
@@ -132,12 +124,11 @@ test "an edge has no fringe if the palette has its color" {
   var palette = black_palette
   palette[7] = [15, 12, 3]
   row: List<Color> = [black, [15, 12, 3], [15, 12, 9], black]
-  expect show_row(best_codes(row.map(shown => Pixel { rgb: to_rgb(shown) }), palette), palette)
-    == row
+  expect show_row(best_codes(row.map(scenery), palette), palette) == row
 }
 
 test "lettering is exact, whatever that costs its neighbors" {
   dark = Pixel { rgb: [0, 0, 0] }
-  pixels = [dark, dark, Pixel { rgb: [255, 255, 255], is_lettering: true }, dark, dark]
+  pixels = [dark, dark, letter([15, 15, 15]), dark, dark]
   expect show_row(best_codes(pixels, black_palette), black_palette)[2] == [15, 15, 15]
 }
