@@ -2,6 +2,23 @@
 import file_details
 import sim
 import server/scenarios { CommandResult, main_host, read_file_bytes, run_command, write_file }
+import ./color { Rgb }
+
+fn ppm_of(width: Int, pixels: [Rgb]) -> List<u8> {
+  concat(["P6\n{width} {pixels.size / width}\n255\n", pixels.flat_map(rgb => rgb)])
+}
+
+fn pgm_of(width: Int, marks: [u8]) -> List<u8> {
+  concat(["P5\n{width} {marks.size / width}\n255\n", marks])
+}
+
+// Each number is a pixel's levels on the display, as 0xRGB.
+fn levels(pixels: [Int]) -> List<Rgb> {
+  pixels.map(rgb => [u8(17 * (rgb / 256)), u8(17 * (rgb / 16 % 16)), u8(17 * (rgb % 16))])
+}
+
+// Each sample is a pixel's red, and there's no green or blue.
+fn reds(samples: [u8]) -> List<Rgb> { samples.map(red => [red, 0, 0]) }
 
 // Two pixels. The row's write makes entry 1 orange, and its codes pick that and then add blue.
 fn two_pixels() -> List<u8> {
@@ -9,7 +26,7 @@ fn two_pixels() -> List<u8> {
 }
 
 // Red and then yellow.
-fn art() -> List<u8> { concat(["P6\n2 1\n255\n", [255, 0, 0, 255, 255, 0]]) }
+fn art() -> List<u8> { ppm_of(2, [[255, 0, 0], [255, 255, 0]]) }
 
 fn with_tool(scene: fn()) {
   scenarios.run(
@@ -27,7 +44,7 @@ fn failed(exit_code: Int, message: Str) -> CommandResult {
 test "decode draws the display bytes" with scenarios {
   with_tool(() => {
     expect run_command("decode two.hac --preview two.ppm") == CommandResult {}
-    expect read_file_bytes("two.ppm") == concat(["P6\n2 1\n255\n", [255, 136, 0, 255, 136, 68]])
+    expect read_file_bytes("two.ppm") == ppm_of(2, [[255, 136, 0], [255, 136, 68]])
   })
 }
 
@@ -49,21 +66,13 @@ fn write_frames(frame_count: u8, later: [u8]) {
   write_file("frames.hac", concat(["HACF", [0, 2, 0, 2, 1, frame_count], palette, rows, later]))
 }
 
-// Each number is a pixel's levels, as 0xRGB.
-fn ppm_of(width: Int, pixels: [Int]) -> List<u8> {
-  samples =
-    pixels.flat_map(rgb => [rgb / 256, rgb / 16 % 16, rgb % 16].map(level => u8(17 * level)))
-  concat(["P6\n{width} {pixels.size / width}\n255\n", samples])
-}
-
 test "decode stacks the frames, and a row that one doesn't store is frame 0's" with scenarios {
   with_tool(() => {
     write_frames(3, [0, 1, 0, 0, 0x08, 0x10, 0, 0, 1, 0, 1, 0x54, 0x20, 0])
     expect run_command("decode frames.hac -p out") == CommandResult {}
-    expect read_file_bytes("out") == ppm_of(
-      2,
-      [0x123, 0x456, 0x770, 0x370] + [0x456, 0x123, 0x770, 0x370] + [0x123, 0x456, 0x500, 0x456],
-    )
+    first = [0x123, 0x456, 0x770, 0x370]
+    later: List<Int> = [0x456, 0x123, 0x770, 0x370] + [0x123, 0x456, 0x500, 0x456]
+    expect read_file_bytes("out") == ppm_of(2, levels(first + later))
   })
 }
 
@@ -119,7 +128,7 @@ test "whatever fails, a preview is empty or matches the bytes beside it" with sc
 
 test "a typo in --out leaves the earlier preview alone" with scenarios {
   with_tool(() => {
-    first = ppm_of(2, [0x200, 0x240])
+    first = ppm_of(2, levels([0x200, 0x240]))
     write_file("first", first)
     write_file("roms/list.txt", "title\n")
     expect run_command("encode first --out out.hac --preview preview.ppm")
@@ -165,8 +174,8 @@ test "however --out is spelled, it's written if a file can go there, or else not
 test "a bad option, a bad input or a refusal outranks a mistyped --out" with scenarios {
   with_tool(() => {
     write_file("roms/list.txt", "title\n")
-    write_file("odd", concat(["P6 1 1 255 ", [1, 1, 1]]))
-    write_mask(1, 1)
+    write_file("odd", ppm_of(1, [[1, 1, 1]]))
+    write_file("mask", pgm_of(1, [1]))
     file_details.make_symlink("loop", "loop")
     before = all_files()
     out = each("roms", "lost/out", "junk/out", "new/", "loop/out")
@@ -183,21 +192,15 @@ test "a bad option, a bad input or a refusal outranks a mistyped --out" with sce
   })
 }
 
-fn write_mask(width: Int, height: Int) {
-  write_file("mask", concat(["P5 {width} {height} 255 ", List.filled(width * height, u8(1))]))
-}
-
 // Each of these differs from black, and from the one before, in more than one channel.
-fn seventeen_colors() -> List<u8> {
-  var samples = List<u8>()
-  for gray in 1..16 { samples.grow_by(3, u8(17 * gray)) }
-  samples + [17, 34, 51, 51, 34, 17]
+fn seventeen_colors() -> List<Rgb> {
+  levels(List.filled_by(15, n => 0x111 * (n + 1)) + [0x123, 0x321])
 }
 
 test "lettering is exact if the changes allow it, and is refused if they don't" with scenarios {
   with_tool(() => {
-    write_file("column", concat(["P6 1 17 255 ", seventeen_colors()]))
-    write_mask(1, 17)
+    write_file("column", ppm_of(1, seventeen_colors()))
+    write_file("mask", pgm_of(1, [1; 17]))
     expect run_command("encode column -l mask -o out -p preview -c 0") == failed(
       1,
       "column is refused: the lettering from row 0 down calls for new palette colors "
@@ -212,16 +215,16 @@ test "lettering is exact if the changes allow it, and is refused if they don't" 
 test "a refusal says where the lettering is wrong, and leaves earlier outputs alone"
     with scenarios {
   with_tool(() => {
-    write_file("row", concat(["P6 17 1 255 ", seventeen_colors()]))
-    write_mask(17, 1)
+    write_file("row", ppm_of(17, seventeen_colors()))
+    write_file("mask", pgm_of(17, [1; 17]))
     expect run_command("encode row -l mask -o two.hac -p junk") == failed(
       1,
       "row is refused: the lettering in row 0 calls for 17 palette colors, "
         + "and there are only 16 entries",
     )
 
-    write_file("odd", concat(["P6 2 1 255 ", [0, 0, 0, 0xfe, 0x80, 0x0a]]))
-    write_mask(2, 1)
+    write_file("odd", ppm_of(2, [[0, 0, 0], [0xfe, 0x80, 0x0a]]))
+    write_file("mask", pgm_of(2, [1; 2]))
     expect run_command("encode odd -l mask -o two.hac -p junk") == failed(
       1,
       "odd is refused: the lettering at column 1, row 0 is #fe800a, "
@@ -233,23 +236,19 @@ test "a refusal says where the lettering is wrong, and leaves earlier outputs al
 
 // Thin strokes in two gradients, each after one free pixel. That pixel's color is the same all the
 // way down, and is a channel from the stroke's.
-fn two_gradients() -> List<u8> {
-  var samples = List<u8>()
-  for level in 1..=12 {
-    samples += [255, 0, 17, 255, u8(17 * level), 17, 0, 0, 255, 0, u8(17 * (level + 1)), 255]
-  }
-
-  samples
+fn two_gradients() -> List<Rgb> {
+  rows = List.filled_by(12, y => [0xf01, 0xf11 + 0x010 * y, 0x00f, 0x02f + 0x010 * y])
+  levels(rows.flat_map(row => row))
 }
 
 test "a refusal doesn't blame the hardware for lettering that it can show" with scenarios {
   with_tool(() => {
-    write_file("strokes", concat(["P6 4 12 255 ", two_gradients()]))
-    write_mask(4, 12)
+    write_file("strokes", ppm_of(4, two_gradients()))
+    write_file("mask", pgm_of(4, [1; 4 * 12]))
     expect run_command("encode strokes -l mask -o out -p preview -c 0")
       == CommandResult { stdout: "77 bytes, every pixel is exact\n" }
 
-    write_file("mask", concat(["P5 4 12 255 ", List.filled_by(4 * 12, i => u8(i % 2))]))
+    write_file("mask", pgm_of(4, List.filled_by(4 * 12, i => u8(i % 2))))
     expect run_command("encode strokes -l mask -o out -p preview -c 0") == failed(
       1,
       "strokes is refused: no palettes were found for the lettering from row 3 down, though "
@@ -261,16 +260,17 @@ test "a refusal doesn't blame the hardware for lettering that it can show" with 
 test "a refusal's advice covers lettering that has no gaps, but a one-pixel margin" with scenarios {
   with_tool(() => {
     inks = [0x170, 0x470, 0x770].flat_map(base => List.filled_by(6, n => base + n + 1))
-    write_file("narrow", ppm_of(3, inks.flat_map(ink => [0, ink, ink])))
-    write_marks(3, List.filled_by(3 * 18, i => u8(i % 3 >= 1)))
+    write_file("narrow", ppm_of(3, levels(inks.flat_map(ink => [0, ink, ink]))))
+    write_file("mask", pgm_of(3, List.filled_by(3 * 18, i => u8(i % 3 >= 1))))
     expect run_command("encode narrow -l mask -c 0 -o out -p preview") == failed(
       1,
       "narrow is refused: no palettes were found for the lettering from row 1 down, though there "
         + "may be some. Try widening its one-pixel gaps, and any one-pixel left margin, to two pixels",
     )
 
-    write_file("wide", ppm_of(4, inks.flat_map(ink => [ink & 0xf00, ink & 0xff0, ink, ink])))
-    write_marks(4, List.filled_by(4 * 18, i => u8(i % 4 >= 2)))
+    wide = inks.flat_map(ink => [ink & 0xf00, ink & 0xff0, ink, ink])
+    write_file("wide", ppm_of(4, levels(wide)))
+    write_file("mask", pgm_of(4, List.filled_by(4 * 18, i => u8(i % 4 >= 2))))
     expect run_command("encode wide -l mask -c 0 -o out -p preview")
       == CommandResult { stdout: "95 bytes, every pixel is exact\n" }
   })
@@ -278,7 +278,7 @@ test "a refusal's advice covers lettering that has no gaps, but a one-pixel marg
 
 test "a mask has to be the artwork's size, and isn't overwritten" with scenarios {
   with_tool(() => {
-    write_mask(1, 2)
+    write_file("mask", pgm_of(1, [1; 2]))
     expect run_command("encode art -l mask -o out -p preview")
       == failed(2, "mask: it has to be 2 x 1, as the artwork is")
     expect run_command("encode art -l mask -o out -p mask")
@@ -286,64 +286,51 @@ test "a mask has to be the artwork's size, and isn't overwritten" with scenarios
   })
 }
 
-test "an option that's given twice is refused, so no mask is passed over" with scenarios {
-  with_tool(() => {
-    write_file("odd", concat(["P6 2 1 255 ", [1, 1, 1, 0, 0, 0]]))
-    write_file("left", concat(["P5 2 1 255 ", [1, 0]]))
-    write_file("right", concat(["P5 2 1 255 ", [0, 1]]))
-    (name, again) = each(
-      ("--lettering", "--lettering right"),
-      ("--changes", "--changes 16"),
-      ("--frames", "--frames 1 --frames 1"),
-      ("--brightness", "--brightness 50 --brightness 50"),
-      ("--dither", "--dither --dither"),
-      ("--out", "--out other"),
-      ("--preview", "--preview other"),
-    )
+// Two good ways to give an option. `other` has its short name and another value, where it can.
+data Usage { name: Text, usual: Text, other: Text }
 
-    expect run_command("encode odd -l left -c 1 -o out -p preview {again}")
-      == failed(2, "{name} was given twice (see --help)")
-    expect ["out", "preview", "other"].all(path => read_file_bytes(path) is none)
-  })
-}
-
-// Returns the long name of each option in a command's help, with a good value if it takes one.
-fn options_of(command: Str) -> List<(Text, Text)> {
-  var options = List<(Text, Text)>()
+fn options_in_help(command: Str) -> List<Usage> {
+  var options = List<Usage>()
   for line in run_command("{command} --help").stdout.lines() {
-    (_, some(rest)) = line.cut_text("--") else continue
+    (start, some(rest)) = line.cut_text("--") else continue
     (usage, _) = rest.cut_text("  ")
-    (name, value) = usage.cut(' ')
-    if name == "help" { continue }
-    options.push(
-      (
-        "--{name}",
-        match value {
-          none => ""
-          some("FILE") => "new.{name}"
-          some("MASK") => "art"
-          some(_) => "1"
-        },
-      )
-    )
+    (word, kind) = usage.cut(' ')
+    if word == "help" { continue }
+    name = "--{word}"
+    short_name = start.trim().strip_suffix(",") else name
+    (value, other_value): (Text, Text) = match kind {
+      none => ("", "")
+      some("FILE") => ("new.{word}", "other.{word}")
+      some("MASK") => ("art", "mask")
+      some(_) => ("1", "16")
+    }
+
+    options.push(Usage { name, usual: "{name} {value}", other: "{short_name} {other_value}" })
   }
 
   options
 }
 
-test "every option in the help is refused if it's given twice, wherever the two stand"
+test "every option in the help is refused if it's given twice, so no mask is passed over"
     with scenarios {
   with_tool(() => {
-    (command, input) = each(("encode", "art"), ("decode", "two.hac"))
-    options = options_of(command)
-    var arguments = options.map(((name, value)) => "{name} {value}") + [input]
+    write_file("mask", pgm_of(2, [0, 1]))
+    (command, input, least_count) = each(("encode", "art", 7), ("decode", "two.hac", 1))
+    options = options_in_help(command)
+    expect options.size >= least_count
+    var arguments = options.map(option => option.usual) + [input]
     before = all_files()
 
+    // The two may stand anywhere, and be spelled alike or not.
     repeated = each(0..options.size)
-    again = arguments.remove(repeated)
-    for _ in 0..2 { arguments.insert(each(0..=arguments.size), again) }
+    option = options[repeated]
+    _ = arguments.remove(repeated)
+    for given in [option.usual, each(option.usual, option.other)] {
+      arguments.insert(each(0..=arguments.size), given)
+    }
+
     expect run_command("{command} {arguments.join(" ")}")
-      == failed(2, "{options[repeated].0} was given twice (see --help)")
+      == failed(2, "{option.name} was given twice (see --help)")
     expect all_files() == before
   })
 }
@@ -370,25 +357,20 @@ test "--help is answered in spite of a repeated --dither, and doesn't invite one
 
 test "--dither mixes the two levels beside a shade" with scenarios {
   with_tool(() => {
-    header = "P6\n2 1\n255\n"
-    write_file("shade", concat([header, [9, 0, 0, 9, 0, 0]]))
+    write_file("shade", ppm_of(2, reds([9, 9])))
     expect run_command("encode shade -o out -p plain").exit_code == 0
     expect run_command("encode shade -o out -p mixed --dither").exit_code == 0
-    expect read_file_bytes("plain") == concat([header, [17, 0, 0, 17, 0, 0]])
-    expect read_file_bytes("mixed") == concat([header, [0, 0, 0, 17, 0, 0]])
+    expect read_file_bytes("plain") == ppm_of(2, reds([17, 17]))
+    expect read_file_bytes("mixed") == ppm_of(2, reds([0, 17]))
   })
-}
-
-fn write_marks(width: Int, marks: [u8]) {
-  write_file("mask", concat(["P5 {width} {marks.size / width} 255 ", marks]))
 }
 
 test "frames are encoded together, and decode draws the same preview" with scenarios {
   with_tool(() => {
     top = [0x100, 0x200, 0x300, 0x400]
-    stack = ppm_of(4, top + [0, 0, 0, 0] + top + [0, 0x777, 0x123, 0x120])
+    stack = ppm_of(4, levels(top + [0, 0, 0, 0] + top + [0, 0x777, 0x123, 0x120]))
     write_file("stack", stack)
-    write_marks(4, List.filled(12, u8(0)) + [0x77; 4])
+    write_file("mask", pgm_of(4, List.filled(12, u8(0)) + [0x77; 4]))
     expect run_command("encode stack --frames 2 -l mask -o out -p preview")
       == CommandResult { stdout: "67 bytes, every pixel is exact\n" }
     expect run_command("decode out -p decoded") == CommandResult {}
@@ -400,11 +382,11 @@ test "frames are encoded together, and decode draws the same preview" with scena
 test "a later frame stores just its changed rows, and the report counts every frame"
     with scenarios {
   with_tool(() => {
-    reds: List<u8> = [0x11, 0x22, 0x20, 0x33, 0x33, 0x44, 0x44, 0x55, 0x55, 0]
-    var stack = reds + reds + reds + reds, marks = List.filled(40, u8(0))
+    frame: List<u8> = [0x11, 0x22, 0x20, 0x33, 0x33, 0x44, 0x44, 0x55, 0x55, 0]
+    var stack = frame + frame + frame + frame, marks = List.filled(40, u8(0))
     (stack[24], marks[16]) = (0x40, 1)
-    write_file("stack", concat(["P6 5 8 255 ", stack.flat_map(red => [red, 0, 0])]))
-    write_marks(5, marks)
+    write_file("stack", ppm_of(5, reds(stack)))
+    write_file("mask", pgm_of(5, marks))
     expect run_command("encode stack --frames 4 -l mask -c 1 -o out -p preview")
       == CommandResult { stdout: "80 bytes, PSNR 53.87 dB, with fringes on 0 of 40 pixels\n" }
   })
@@ -412,7 +394,7 @@ test "a later frame stores just its changed rows, and the report counts every fr
 
 test "--frames is from 1 to 255, and has to divide the height" with scenarios {
   with_tool(() => {
-    write_file("stack", ppm_of(1, [0x100, 0x200, 0x300]))
+    write_file("stack", ppm_of(1, levels([0x100, 0x200, 0x300])))
     expect run_command("encode stack -o out -p preview --frames {each(-1, 0, 256)}")
       == failed(2, "--frames must be 1 to 255 (see --help)")
     frames = each(2, 6)
@@ -435,17 +417,16 @@ test "a refusal counts the colors of all frames, and rows from a frame's top" wi
   with_tool(() => {
     yellows = List.filled_by(7, n => 0x110 * (n + 1))
     cyans = List.filled_by(7, n => 0x011 * (n + 1))
-    write_file("stack", ppm_of(9, yellows + [0x111, 0x222] + cyans + [0x333, 0x444]))
-    write_mask(9, 2)
+    write_file("stack", ppm_of(9, levels(yellows + [0x111, 0x222] + cyans + [0x333, 0x444])))
+    write_file("mask", pgm_of(9, [1; 9 * 2]))
     expect run_command("encode stack --frames 2 -l mask -c 16 -o out -p preview") == failed(
       1,
       "stack is refused: the lettering in row 0 calls for 18 palette colors, "
         + "and there are only 16 entries",
     )
 
-    reds: List<u8> = [0x11, 0x11, 0x11, 0, 0, 0, 0x11, 0x11, 0x20, 0, 0, 0]
-    write_file("odd", concat(["P6 3 4 255 ", reds.flat_map(red => [red, 0, 0])]))
-    write_marks(3, [0, 0, 0x77, 0, 0, 0, 0, 0, 0x77, 0, 0, 0])
+    write_file("odd", ppm_of(3, reds([0x11, 0x11, 0x11, 0, 0, 0, 0x11, 0x11, 0x20, 0, 0, 0])))
+    write_file("mask", pgm_of(3, [0, 0, 0x77, 0, 0, 0, 0, 0, 0x77, 0, 0, 0]))
     expect run_command("encode odd --frames 2 -l mask -o out -p preview") == failed(
       1,
       "odd is refused: the lettering at column 2, row 0 of frame 1 is #200000, "
@@ -461,8 +442,9 @@ test "frames that fit alone are refused if they can't share the changes" with sc
     yellows = List.filled_by(9, n => 0x110 * (n + 1))
     cyans = List.filled_by(9, n => 0x011 * (n + 1))
     dark = List.filled(9, 0x001)
-    write_file("stack", ppm_of(9, dark + dark + yellows + dark + dark + dark + dark + cyans))
-    write_mask(9, 8)
+    stack = dark + dark + yellows + dark + dark + dark + dark + cyans
+    write_file("stack", ppm_of(9, levels(stack)))
+    write_file("mask", pgm_of(9, [1; 9 * 8]))
     expect run_command("encode stack --frames 2 -l mask -c 1 -o out -p preview") == failed(
       1,
       "stack is refused: the lettering from row 2 down calls for new palette colors "
@@ -473,27 +455,23 @@ test "frames that fit alone are refused if they can't share the changes" with sc
   })
 }
 
-fn write_samples(width: Int, samples: [u8]) {
-  write_file("bright", concat(["P6\n{width} {samples.size / 3 / width}\n255\n", samples]))
-}
-
 test "--brightness dims the display bytes, and the dimming isn't counted as error" with scenarios {
   with_tool(() => {
-    write_file("bright", ppm_of(4, [0x200, 0x240, 0x246, 0x646, 0x004, 0x064, 0x060, 0]))
+    write_file("bright", ppm_of(4, levels([0x200, 0x240, 0x246, 0x646, 0x004, 0x064, 0x060, 0])))
     expect run_command("encode bright --brightness 50 -o out -p preview")
       == CommandResult { stdout: "59 bytes, every pixel is exact\n" }
     expect run_command("decode out -p decoded") == CommandResult {}
-    dimmed = ppm_of(4, [0x100, 0x120, 0x123, 0x323, 0x002, 0x032, 0x030, 0])
+    dimmed = ppm_of(4, levels([0x100, 0x120, 0x123, 0x323, 0x002, 0x032, 0x030, 0]))
     expect read_file_bytes("preview") == dimmed and read_file_bytes("decoded") == dimmed
   })
 }
 
 test "the report measures the preview against the rounded samples" with scenarios {
   with_tool(() => {
-    write_samples(4, [55, 0, 0, 57, 112, 0, 55, 114, 58, 113, 112, 56])
+    write_file("bright", ppm_of(4, [[55, 0, 0], [57, 112, 0], [55, 114, 58], [113, 112, 56]]))
     expect run_command("encode bright --brightness 30 -o out -p preview")
       == CommandResult { stdout: "50 bytes, every pixel is exact\n" }
-    write_samples(3, [119, 0, 0, 119, 64, 0, 119, 64, 48])
+    write_file("bright", ppm_of(3, [[119, 0, 0], [119, 64, 0], [119, 64, 48]]))
     expect run_command("encode bright --brightness 80 -o out -p preview")
       == CommandResult { stdout: "50 bytes, PSNR 35.55 dB, with fringes on 0 of 3 pixels\n" }
   })
@@ -502,8 +480,8 @@ test "the report measures the preview against the rounded samples" with scenario
 // The frames differ in one sample, and both 68 and 67 are dimmed to 34.
 test "a later frame stores a row that only differs before it's dimmed" with scenarios {
   with_tool(() => {
-    rest: List<u8> = [0, 0, 68, 34, 0, 0, 102, 0, 0, 102, 34]
-    write_samples(2, concat([[68], rest, [67], rest]))
+    rest: List<Rgb> = [[68, 34, 0], [0, 102, 0], [0, 102, 34]]
+    write_file("bright", ppm_of(2, reds([68]) + rest + reds([67]) + rest))
     expect run_command("encode bright --brightness 50 --frames 2 -o out -p preview")
       == CommandResult { stdout: "67 bytes, every pixel is exact\n" }
   })
@@ -511,7 +489,7 @@ test "a later frame stores a row that only differs before it's dimmed" with scen
 
 test "--dither adds its pattern after the dimming" with scenarios {
   with_tool(() => {
-    write_samples(4, List.filled_by(4 * 4 * 3, i => u8(if i % 3 == 0 { 44 } else { 0 })))
+    write_file("bright", ppm_of(4, reds([44; 4 * 4])))
     expect run_command("encode bright --brightness 50 --dither -o out -p preview")
       == CommandResult { stdout: "77 bytes, PSNR 35.52 dB, with fringes on 0 of 16 pixels\n" }
   })
@@ -519,10 +497,10 @@ test "--dither adds its pattern after the dimming" with scenarios {
 
 test "--brightness 0 is black" with scenarios {
   with_tool(() => {
-    write_samples(2, [119, 34, 85, 1, 127, 64])
+    write_file("bright", ppm_of(2, [[119, 34, 85], [1, 127, 64]]))
     expect run_command("encode bright --brightness 0 -o out -p preview {each("", "--dither")}")
       == CommandResult { stdout: "50 bytes, every pixel is exact\n" }
-    expect read_file_bytes("preview") == ppm_of(2, [0, 0])
+    expect read_file_bytes("preview") == ppm_of(2, levels([0, 0]))
   })
 }
 
@@ -538,7 +516,7 @@ test "--brightness is a whole number from 0 to 100" with scenarios {
 
 test "--brightness 100 is the same as no option" with scenarios {
   with_tool(() => {
-    write_samples(3, [119, 0, 1, 255, 64, 0, 9, 200, 48])
+    write_file("bright", ppm_of(3, [[119, 0, 1], [255, 64, 0], [9, 200, 48]]))
     expect run_command("encode bright -o full -p shown --brightness 100")
       == run_command("encode bright -o out -p preview")
     expect read_file_bytes("full") is some(bytes) and read_file_bytes("out") == bytes
@@ -548,19 +526,19 @@ test "--brightness 100 is the same as no option" with scenarios {
 
 test "lettering keeps its supplied color at any brightness, and that isn't error" with scenarios {
   with_tool(() => {
-    write_file("bright", ppm_of(3, [0x800, 0xf00, 0x800]))
-    write_marks(3, [0, 1, 0])
+    write_file("bright", ppm_of(3, levels([0x800, 0xf00, 0x800])))
+    write_file("mask", pgm_of(3, [0, 1, 0]))
     (brightness, beside) = each((50, 0x400), (0, 0))
     expect run_command("encode bright -l mask --brightness {brightness} -o out -p preview")
       == CommandResult { stdout: "50 bytes, every pixel is exact\n" }
-    expect read_file_bytes("preview") == ppm_of(3, [beside, 0xf00, beside])
+    expect read_file_bytes("preview") == ppm_of(3, levels([beside, 0xf00, beside]))
   })
 }
 
 test "lettering between levels is refused, even if dimming would put it on one" with scenarios {
   with_tool(() => {
-    write_samples(1, [33, 0, 0])
-    write_mask(1, 1)
+    write_file("bright", ppm_of(1, [[33, 0, 0]]))
+    write_file("mask", pgm_of(1, [1]))
     expect run_command("encode bright -l mask --brightness {each(50, 0)} -o out -p preview")
       == failed(
         1,
