@@ -104,6 +104,16 @@ test "decode draws the display bytes" with scenarios {
   })
 }
 
+test "decode makes each row's write before it draws that row" with scenarios {
+  with_tool(() => {
+    palette = concat([[0, 0, 0x01, 0x23], [0; 28]])
+    rows: List<u8> = [0x24, 0x56, 0x09, 0x70, 0, 0x17, 0x70, 0x4c, 0x20, 0]
+    write_file("rows.hac", concat(["HAC6", [0, 2, 0, 2, 1], palette, rows]))
+    expect run_command("decode rows.hac -p out") == CommandResult {}
+    expect read_file_bytes("out") == ppm_of(2, levels([0x456, 0x756, 0x300, 0x456]))
+  })
+}
+
 test "decode stacks the frames, and a row that one doesn't store is frame 0's" with scenarios {
   with_tool(() => {
     write_frames(3, [0, 1, 0, 0, 0x08, 0x10, 0, 0, 1, 0, 1, 0x54, 0x20, 0])
@@ -142,6 +152,14 @@ test "encode writes bytes, and the preview that they decode to" with scenarios {
       == CommandResult { stdout: "50 bytes, every pixel is exact\n" }
     expect run_command("decode out -p decoded") == CommandResult {}
     expect read_file_bytes("preview") == art() and read_file_bytes("decoded") == art()
+  })
+}
+
+test "artwork can be a PGM, with a comment in its header" with scenarios {
+  with_tool(() => {
+    write_file("gray", concat(["P5 # drawn by hand\n2 1\n255\n", [0x22, 0x77]]))
+    expect run_command("encode gray -o out -p preview").exit_code == 0
+    expect read_file_bytes("preview") == ppm_of(2, levels([0x222, 0x777]))
   })
 }
 
@@ -265,6 +283,17 @@ test "lettering keeps its supplied color at any brightness, and that isn't error
   })
 }
 
+test "the report measures dimmed pixels and undimmed lettering together" with scenarios {
+  with_tool(() => {
+    write_file("bright", ppm_of(3, reds([0x44, 0x77, 0x44])))
+    write_file("mask", pgm_of(3, [0, 1, 0]))
+    expect run_command("encode bright -l mask --brightness 50 -o out -p preview").exit_code == 0
+    expect read_file_bytes("preview") == ppm_of(3, reds([0x22, 0x77, 0x22]))
+    expect run_command("encode bright -l mask --brightness 70 -o out -p preview")
+      == CommandResult { stdout: "50 bytes, PSNR 45.12 dB, with fringes on 0 of 3 pixels\n" }
+  })
+}
+
 // Refusing lettering.
 
 test "a refusal says where the lettering is wrong, and leaves earlier outputs alone"
@@ -300,6 +329,22 @@ test "lettering between levels is refused, even if dimming would put it on one" 
           + "and the nearest color that the display has is #220000",
       )
     expect read_file_bytes("out") is none and read_file_bytes("preview") is none
+  })
+}
+
+test "seventeen rows of lettering are refused with no changes, and no file is touched"
+    with scenarios {
+  with_tool(() => {
+    inks = [0x170, 0x470, 0x770].flat_map(base => List.filled_by(6, n => base + n + 1))
+    write_file("column", ppm_of(1, levels(inks[..17])))
+    write_file("mask", pgm_of(1, [1; 17]))
+    before = all_files()
+    expect run_command("encode column -l mask -c 0 -o out -p preview") == failed(
+      1,
+      "column is refused: the lettering from row 0 down calls for new palette colors "
+        + "faster than they can be changed",
+    )
+    expect all_files() == before
   })
 }
 
@@ -486,7 +531,9 @@ test "a file can be called --dither" with scenarios {
 
 test "encode never writes over its artwork, or one output over the other" with scenarios {
   with_tool(() => {
+    before = all_files()
     expect run_command("encode art -o ./art -p preview") == failed(2, "./art would overwrite art")
+    expect all_files() == before
     expect run_command("encode art -o out -p ./art") == failed(2, "./art would overwrite art")
     expect run_command("encode art -o junk -p ./junk") == failed(2, "./junk would overwrite junk")
     expect run_command("encode art -o new -p ./new") == failed(2, "./new would overwrite new")
@@ -563,6 +610,35 @@ test "a bad option, a bad input or a refusal outranks a mistyped --out" with sce
     )
 
     expect run_command("encode {arguments} -o {out}").exit_code == exit_code
+    expect all_files() == before
+  })
+}
+
+// Each run has two faults, or more, and the list goes down the ranks.
+test "of several faults, the one that ranks highest is reported, and nothing changes"
+    with scenarios {
+  with_tool(() => {
+    write_file("roms/list.txt", "title\n")
+    write_file("odd", ppm_of(1, reds([0x21])))
+    write_file("mask", pgm_of(1, [1]))
+    write_file("tall", pgm_of(1, [1, 1]))
+    file_details.make_symlink("loop", "loop")
+    before = all_files()
+    refusal = "odd is refused: the lettering at column 0, row 0 is #210000, "
+      + "and the nearest color that the display has is #220000"
+    (arguments, expected) = each(
+      ("junk -o ./junk -p junk", failed(2, "./junk would overwrite junk")),
+      ("junk -o loop -p ./junk", failed(2, "./junk would overwrite junk")),
+      (
+        "art -l tall -o rom/out -p preview",
+        failed(2, "tall: it has to be 2 x 1, as the artwork is"),
+      ),
+      ("odd -l mask -o junk -p ./junk", failed(1, refusal)),
+      ("odd -l mask -o rom/out -p preview", failed(1, refusal)),
+      ("art -o roms -p ./roms", failed(2, "./roms would overwrite roms")),
+    )
+
+    expect run_command("encode {arguments}") == expected
     expect all_files() == before
   })
 }
