@@ -48,6 +48,25 @@ Encode is cli.Cli {
 
 Decode is cli.Cli { preview as "-p --preview FILE" }
 
+// The files that `encode` reads and writes.
+data Paths {
+  art: Path,
+  mask: Path?,
+  out: Path,
+  preview: Path,
+  out_as_typed: Text,  // for messages, since a Path may be shown another way
+}
+
+fn Paths.of(art: cli.File, options: Encode) -> Paths {
+  Paths {
+    art: art.path(),
+    mask: options.lettering?.path(),
+    out: options.out.path(),
+    preview: options.preview.path(),
+    out_as_typed: options.out.text(),
+  }
+}
+
 const standard_output: Path = "/dev/stdout"
 
 table Problem  | exit_code: u8 {
@@ -67,9 +86,12 @@ claim never uses Stdout except [encode, cli.read, cli.report]
 claim never uses Stderr except [cli.report, io.report]
 claim never uses Log except [cli.report, io.report]
 
-claim before encode(art, options) {
+claim before encode(paths, options) {
   last cli.read<Command>(_, _, _, _, _) returned :encode(file, given)
-    and art == file.path()
+    and paths.art == file.path()
+    and paths.mask == given.lettering?.path()
+    and paths.out == given.out.path()
+    and paths.preview == given.preview.path()
     and options == given
 }
 
@@ -90,24 +112,10 @@ fn save_file(path: Path, bytes: [u8]) {
   io.save(path, bytes) catch e { fail write_failed(e.unquoted()) }
 }
 
-// Names --out as it was typed, which its Path may not.
-fn bad_out(out: cli.File, error: io.Error) -> Failure {
-  write_failed("{out.text()}: {error.reason}")
-}
-
-// Fails if `path` names a folder, ends in a slash, or lies in a folder that doesn't exist.
-fn check_place_for_file(path: Path) {
-  if io.stat(path) is some(found) {
-    if found.kind is :folder { fail io.error(path, :is_folder) }
-    return
+fn read_picture(path: Path) -> Picture {
+  picture.parse(read_file(path)) catch picture.Damage(damage) {
+    fail bad_input("{path}: {damage.message}")
   }
-
-  // The file is new. If `path` is a link, a save makes it where that leads.
-  target = file_details.resolve_link(path)
-  if target.display().ends_with("/") { fail io.error(path, :invalid) }
-
-  // The limits in package.stet don't list the folder, so `io.stat` of it would be denied.
-  if FileInfo.open_parent(target, :read) is :failed(reason) { fail io.error(path, reason) }
 }
 
 fn check_distinct(output: Path, other: Path) {
@@ -115,37 +123,21 @@ fn check_distinct(output: Path, other: Path) {
   if is_same { fail bad_input("{output} would overwrite {other}") }
 }
 
-fn check_spares_inputs(output: Path, art: Path, mask: Path?) {
-  check_distinct(output, art)
-  if mask is some(path) { check_distinct(output, path) }
+fn check_spares_inputs(output: Path, paths: Paths) {
+  check_distinct(output, paths.art)
+  if paths.mask is some(mask) { check_distinct(output, mask) }
 }
 
-fn error_looking_at(path: Path) -> io.Error? {
-  _ = io.stat(path) catch e { return e }
-  none
+// An --out that can't be looked at, such as a loop of links, can't be compared with anything. It's
+// left for `check_out` to report.
+fn check_outputs_spare_inputs(paths: Paths) {
+  if can_look_at(paths.out) { check_spares_inputs(paths.out, paths) }
+  check_spares_inputs(paths.preview, paths)
 }
 
-// If the system can't say, it's safer to do without the report than to spoil an output.
-fn may_be_standard_output(output: Path) -> Bool {
-  io.is_same_file(output, standard_output) catch _ { true }
-}
-
-fn read_picture(path: Path) -> Picture {
-  picture.parse(read_file(path)) catch picture.Damage(damage) {
-    fail bad_input("{path}: {damage.message}")
-  }
-}
-
-// Two files can't be replaced at once. So the preview is emptied first, and a run that stops
-// partway never leaves an old preview beside new bytes. A mistyped --out is caught before that.
-fn save_encoding(encoding: Encoding, options: Encode) {
-  (out, preview) = (options.out.path(), options.preview.path())
-  check_distinct(preview, out)
-  check_place_for_file(out) catch e { fail bad_out(options.out, e) }
-  save_file(preview, [])
-  check_distinct(preview, out)  // Two names for a new file can't be told apart until it exists.
-  save_file(out, encoding.bytes)
-  save_file(preview, encoding.preview.to_ppm())
+fn can_look_at(path: Path) -> Bool {
+  _ = io.stat(path) catch _ { return false }
+  true
 }
 
 fn read_marks(source: Picture, mask: Path?) -> Artwork {
@@ -155,15 +147,74 @@ fn read_marks(source: Picture, mask: Path?) -> Artwork {
   )
 }
 
-fn encode(art: Path, options: Encode) {
-  spec out_path = options.out.path()
-  spec preview_path = options.preview.path()
-  spec mask_path = options.lettering?.path()
+fn read_artwork(paths: Paths, frame_count: FrameCount) -> Artwork {
+  source = read_picture(paths.art)
+  artwork.in_frames(read_marks(source, paths.mask), frame_count) else fail bad_input(
+    "{paths.art}: its height of {source.rows.size} can't be split into {frame_count} equal frames"
+  )
+}
 
+fn encode_or_refuse(art: Artwork, path: Path, options: Encode) -> Encoding {
+  encoder.encode(
+    art, options.changes, options.dither, options.brightness,
+  ) catch lettering.Refusal(refusal) {
+    fail Failure { problem: :refused, message: "{path} is refused: {refusal}" }
+  }
+}
+
+// Checks that --out can be looked at, that it's none of the other files, and that a file can go
+// there. This comes just before the saves, and relies on nothing that was seen before the encoding.
+fn check_out(paths: Paths) {
+  {
+    found = io.stat(paths.out)
+    check_spares_inputs(paths.out, paths)
+    check_distinct(paths.preview, paths.out)
+    if found is none { check_place_for_new_file(paths.out) }
+    if found?.kind == :folder { fail io.error(paths.out, :is_folder) }
+  } catch io.Error(error) {
+    fail write_failed("{paths.out_as_typed}: {error.reason}")
+  }
+}
+
+// Fails if `path` ends in a slash, or lies in a folder that doesn't exist.
+fn check_place_for_new_file(path: Path) {
+  // If `path` is a link, a save makes the file where that leads.
+  target = file_details.resolve_link(path)
+  if target.display().ends_with("/") { fail io.error(path, :invalid) }
+
+  // The limits in package.stet don't list the folder, so `io.stat` of it would be denied.
+  if FileInfo.open_parent(target, :read) is :failed(reason) { fail io.error(path, reason) }
+}
+
+// Two files can't be replaced at once. So the preview is emptied first, and a run that stops
+// partway never leaves an old preview beside new bytes.
+fn save_encoding(encoding: Encoding, paths: Paths) {
+  save_file(paths.preview, [])
+
+  // Two names for a new file can't be told apart until it exists.
+  check_distinct(paths.preview, paths.out)
+  save_file(paths.out, encoding.bytes)
+  save_file(paths.preview, encoding.preview.to_ppm())
+}
+
+// If the system can't say, it's safer to do without the report than to spoil an output.
+fn may_be_standard_output(output: Path) -> Bool {
+  io.is_same_file(output, standard_output) catch _ { true }
+}
+
+fn print_report(encoding: Encoding, take art: Artwork, brightness: Brightness, paths: Paths) {
+  require encoding.preview.width == art.width, encoding.preview.rows.size == art.rows.size
+
+  if may_be_standard_output(paths.out) or may_be_standard_output(paths.preview) { return }
+  dimmed = dimming.apply(art, brightness)
+  Console.print("{encoding.bytes.size} bytes, {quality.measure(dimmed, encoding.preview)}")
+}
+
+fn encode(paths: Paths, options: Encode) {
   // What's encoded is the artwork's file, with the mask's marks and the options that were given.
   claim encoder.encode.calls.size <= 1
   claim before encoder.encode(marked, change_limit, dithers, brightness) {
-    is_as_supplied(marked, art, mask_path)
+    is_as_supplied(marked, paths.art, paths.mask)
       and marked.frame_count == options.frames
       and change_limit == options.changes
       and dithers == options.dither
@@ -175,16 +226,16 @@ fn encode(art: Path, options: Encode) {
   claim never uses files except [files.read, io.save]
 
   // Nor is anything written until a place has been found for the bytes.
-  claim before io.save(_, _, _) { check_place_for_file(out_path) returned _ }
+  claim before io.save(_, _, _) { check_out(paths) returned _ }
 
   // The preview is emptied, then the bytes are saved, and then their preview is. Each of those
   // comes only once the one before has succeeded, and is durable.
   claim before io.save(path, bytes, durable) {
     durable and io.save never failed and any encoder.encode returned encoding {
       match io.save.calls.size {
-        0 => path == preview_path and bytes.is_empty()
-        1 => path == out_path and bytes == encoding.bytes
-        2 => path == preview_path and bytes == encoding.preview.to_ppm()
+        0 => path == paths.preview and bytes.is_empty()
+        1 => path == paths.out and bytes == encoding.bytes
+        2 => path == paths.preview and bytes == encoding.preview.to_ppm()
         else => false
       }
     }
@@ -193,46 +244,30 @@ fn encode(art: Path, options: Encode) {
   claim if succeeds { io.save.calls.size == 3 and io.save never failed }
 
   // No input is overwritten, and nor is one output by the other.
-  claim before io.save(path, _, _) { are_distinct(path, art) }
+  claim before io.save(path, _, _) { are_distinct(path, paths.art) }
   claim before io.save(path, _, _) {
-    if mask_path is some(mask) { are_distinct(path, mask) }
+    if paths.mask is some(mask) { are_distinct(path, mask) }
   }
 
-  claim before io.save(_, _, _) { are_distinct(preview_path, out_path) }
+  claim before io.save(_, _, _) { are_distinct(paths.preview, paths.out) }
   claim before io.save(_, _, _) {
-    io.save.calls.size != 1 or after io.save returned _ { are_distinct(preview_path, out_path) }
+    io.save.calls.size != 1 or after io.save returned _ { are_distinct(paths.preview, paths.out) }
   }
 
   // Nothing is printed into an output.
   claim never uses Stdout except [Console.print]
   claim before Console.print(_) {
-    are_distinct(out_path, standard_output) and are_distinct(preview_path, standard_output)
+    are_distinct(paths.out, standard_output) and are_distinct(paths.preview, standard_output)
   }
 
-  (mask, out, preview) = (options.lettering?.path(), options.out.path(), options.preview.path())
-
-  // An --out that can't be looked at, such as a link to a folder above it, can't be compared with
-  // the inputs. Like any other mistake in it, that's reported only if they're sound.
-  out_error = error_looking_at(out)
-  if out_error is none { check_spares_inputs(out, art, mask) }
-  check_spares_inputs(preview, art, mask)
-
-  source = read_picture(art)
-  marked = artwork.in_frames(read_marks(source, mask), options.frames) else fail bad_input(
-    "{art}: its height of {source.rows.size} can't be split into {options.frames} equal frames"
-  )
-
-  encoding = encoder.encode(
-    marked, options.changes, options.dither, options.brightness,
-  ) catch lettering.Refusal(refusal) {
-    fail Failure { problem: :refused, message: "{art} is refused: {refusal}" }
-  }
-
-  if out_error is some(error) { fail bad_out(options.out, error) }
-  save_encoding(encoding, options)
-  if may_be_standard_output(out) or may_be_standard_output(preview) { return }
-  dimmed = dimming.apply(marked, options.brightness)
-  Console.print("{encoding.bytes.size} bytes, {quality.measure(dimmed, encoding.preview)}")
+  // A step's failure outranks those of the steps below it, so a mistyped --out is only reported if
+  // the inputs are sound.
+  check_outputs_spare_inputs(paths)
+  art = read_artwork(paths, options.frames)
+  encoding = encode_or_refuse(art, paths.art, options)
+  check_out(paths)
+  save_encoding(encoding, paths)
+  print_report(encoding, art, options.brightness, paths)
 }
 
 fn decode(path: Path, preview: Path) {
@@ -272,7 +307,7 @@ fn main() -> u8 {
 
   {
     match command {
-      :encode(art, options) => encode(art.path(), options)
+      :encode(art, options) => encode(Paths.of(art, options), options)
       :decode(bytes, options) => decode(bytes.path(), options.preview.path())
     }
   } catch failure {
