@@ -9,8 +9,9 @@ pub type FrameCount = Int where 1 <= it <= 255
 // The codes that a later frame has for one row, in place of frame 0's.
 pub data Patch { y: u16, codes: List<Code> }
 
-// Each later frame is a list of patches to frame 0, and not to the frame before, so that they can
-// be shown in any order. A screen that doesn't move has no later frames.
+// A whole title screen, which the code calls a `screen`. Each later frame is a list of patches to
+// frame 0, and not to the frame before, so that they can be shown in any order. A screen that
+// doesn't move has no later frames.
 pub data Animation { first: Frame, later: List<List<Patch>> = [] }
   where later.size < 255
     and (later.size + 1) * first.rows.size <= 65535

@@ -1,4 +1,4 @@
-// The display: what it's given for one screen, and the colors that it shows for that.
+// The display: what it's given for one frame, and the colors that it shows for that.
 must not panic
 
 import ./color { Channel, Color, Level, black }
@@ -33,8 +33,8 @@ pub type Side = u16 where it > 0
 // How many palette writes the hardware has time for before each row.
 pub type ChangeLimit = Int where 0 <= it <= palette_size
 
-// One screen. `palette` is loaded before the first row. Each row has the same number of writes, and
-// one that isn't needed stores the color that its entry already has.
+// One frame of a title screen. `palette` is loaded before the first row. Each row has the same
+// number of writes, and one that isn't needed stores the color that its entry already has.
 pub data Frame { width: Side, change_limit: ChangeLimit, palette: Palette, rows: List<Row> }
   where 1 <= rows.size <= 65535
     and rows.all(row => row.codes.size == width and row.writes.size == change_limit)

@@ -64,20 +64,20 @@ pub fn encode(
   // In a later frame, that's among the codes that also keep the still pixels.
   claim if succeeds {
     wanted = dimming.apply(art, brightness)
-    has_least_error(result.screen, art, if dithers { dither.apply(wanted) } else { wanted })
+    has_best_frames(result.screen, art, if dithers { dither.apply(wanted) } else { wanted })
   }
 
-  // Lettering that some display bytes show isn't refused, unless they rely on the case in NOTES.md.
+  // Lettering that some display bytes show is only refused under the one-pixel gap rule (NOTES.md).
   // Those bytes are free to flicker, so still pixels are never a reason to refuse.
   claim every screen: Animation {
     if screen.first.change_limit == change_limit
         and shows_lettering(screen, art)
-        and has_own_entries(screen, art) {
+        and suits_gap_rule(screen, art) {
       succeeds
     }
   }
 
-  // Even in that case, it's never called impossible.
+  // Even under that rule, it's never called impossible.
   claim every screen: Animation {
     if screen.first.change_limit == change_limit and shows_lettering(screen, art) {
       succeeds or fails lettering.Refusal.not_found(_)
@@ -87,7 +87,7 @@ pub fn encode(
   prove every screen: Animation {
     if screen.first.change_limit == change_limit and shows_lettering(screen, art) {
       lettering.would_do(palettes_of(screen.first), art, change_limit)
-        and (not has_own_entries(screen, art)
+        and (not suits_gap_rule(screen, art)
           or lettering.all_have_own_entries(palettes_of(screen.first), art))
     }
   } by {
@@ -128,10 +128,10 @@ fn fit_first(target: Artwork, palettes: [Palette], change_limit: ChangeLimit) ->
     codes: search.best_codes(target.row(0, y), palettes[y]),
   })
 
-  frame = Frame { width: target.width, change_limit, palette: palettes[0], rows }
-  prove every y in 0..palettes.size { palette_after(frame, y + 1) == palettes[y] }
+  first = Frame { width: target.width, change_limit, palette: palettes[0], rows }
+  prove every y in 0..palettes.size { palette_after(first, y + 1) == palettes[y] }
   prove every y, palette in palettes { serves(palette, target.row(0, y)) }
-  frame
+  first
 }
 
 // What moves is judged by `art`, since dimming or dither can make two colors the same in `target`.
@@ -255,9 +255,9 @@ fn writes_between(above: Palette, palette: Palette, count: ChangeLimit) -> List<
   writes
 }
 
-spec fn keeps_change_limit(frame: Frame, change_limit: Int) -> Bool {
-  every y in 0..frame.rows.size {
-    changed_entries(palette_after(frame, y), palette_after(frame, y + 1)) <= change_limit
+spec fn keeps_change_limit(first: Frame, change_limit: Int) -> Bool {
+  every y in 0..first.rows.size {
+    changed_entries(palette_after(first, y), palette_after(first, y + 1)) <= change_limit
   }
 }
 
@@ -275,7 +275,7 @@ spec fn shows_lettering(screen: Animation, art: Artwork) -> Bool {
   }
 }
 
-spec fn has_least_error(screen: Animation, art: Artwork, target: Artwork) -> Bool {
+spec fn has_best_frames(screen: Animation, art: Artwork, target: Artwork) -> Bool {
   has_shape_of(screen, target) and every y in 0..target.height() {
     (first_codes, palette) = (screen.codes(0, y), screen.palette(y))
     search.has_least_error(target.row(0, y), first_codes, palette)
@@ -291,7 +291,7 @@ spec fn has_least_error(screen: Animation, art: Artwork, target: Artwork) -> Boo
   }
 }
 
-spec fn has_own_entries(screen: Animation, art: Artwork) -> Bool {
+spec fn suits_gap_rule(screen: Animation, art: Artwork) -> Bool {
   every y in 0..art.height() { lettering.has_own_entries(screen.palette(y), art, y) }
 }
 

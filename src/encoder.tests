@@ -83,12 +83,12 @@ test "lettering in 16 colors is exact among noise" (
 }
 
 // Keeps some of what a frame shows as lettering, and puts noise everywhere else. It leaves out only
-// the case in NOTES.md: a pixel that's one free pixel after other lettering, differs from that in
-// all three channels, and was drawn with no entry of its own.
-fn partly_marked(edit rng: random.Rng, frame: Frame, density: F64) -> Artwork {
-  var rows = List<List<Pixel>>(), palette = frame.palette
-  for y, colors in frame.show() {
-    for write in frame.rows[y].writes { palette[write.entry] = write.color }
+// what the one-pixel gap rule may refuse: a pixel that's one free pixel after other lettering,
+// differs from that in all three channels, and was drawn with no entry of its own.
+fn partly_marked(edit rng: random.Rng, drawn: Frame, density: F64) -> Artwork {
+  var rows = List<List<Pixel>>(), palette = drawn.palette
+  for y, colors in drawn.show() {
+    for write in drawn.rows[y].writes { palette[write.entry] = write.color }
     var row = List<Pixel>(), previous = black, previous_x = -1
     for x, shown in colors {
       is_far = shown[0] != previous[0] and shown[1] != previous[1] and shown[2] != previous[2]
@@ -104,7 +104,7 @@ fn partly_marked(edit rng: random.Rng, frame: Frame, density: F64) -> Artwork {
     rows.push(row)
   }
 
-  Artwork { width: frame.width, rows }
+  Artwork { width: drawn.width, rows }
 }
 
 fn ink_count(art: Artwork) -> Int {
@@ -117,9 +117,9 @@ test "lettering that the display has shown is exact among noise, in more than 16
   seed: u32,
 ) {
   var rng = random.new(seed)
-  frame = random_frame(edit rng, change_limit, 80)
+  drawn = random_frame(edit rng, change_limit, 80)
   density = 0.3 + 0.6 * rng.float()
-  art = partly_marked(edit rng, frame, density)
+  art = partly_marked(edit rng, drawn, density)
   expect ink_count(art) > 16
   expect_exact_lettering(art, encode(art, change_limit, dithers).preview)
 }
@@ -151,7 +151,7 @@ const crowded_inks: List<Color> = [
   [10, 10, 2],
 ]
 
-test "the case in NOTES.md: no third color is sought to serve several pixels in a row" {
+test "the one-pixel gap rule: no third color is sought to serve several pixels in a row" {
   others = List.filled_by(11, n => [Level(n % 2 + 3), Level(n + 3), Level(14 - n)])
   fitting = art_of([spaced_row(crowded_inks, 1) + spaced_row(others[..10], 0)])
   expect_exact_lettering(fitting, encode(fitting, 3).preview)
@@ -163,7 +163,7 @@ test "the case in NOTES.md: no third color is sought to serve several pixels in 
   ) fails lettering.Refusal.not_found(0)
 }
 
-test "the case in NOTES.md: an entry is shared within a row, but not between rows" {
+test "the one-pixel gap rule: an entry is shared within a row, but not between rows" {
   grays = List.filled_by(15, n => [Level(n + 1); 3]) + [black]
   near: List<Color> = [[7, 7, 8]]
   shared = art_of([spaced_row(grays, 0) + spaced_row(near, 1)])
@@ -183,8 +183,8 @@ fn random_frames(edit rng: random.Rng) -> Artwork {
   pool = List.filled_by(64, i => if rng.chance(density) { inks[i % 16] } else { noise(edit rng) })
   backdrop = List.filled_by(5, _ => List.filled_by(24, _ => pool[rng.below(64)]))
   var frames = List.filled(4, backdrop)
-  for edit frame in frames {
-    for _ in 0..rng.below(6) { frame[rng.below(5)][rng.below(24)] = pool[rng.below(64)] }
+  for edit rows in frames {
+    for _ in 0..rng.below(6) { rows[rng.below(5)][rng.below(24)] = pool[rng.below(64)] }
   }
 
   for y in 0..3 { frames[2][y] = frames[1][y] }

@@ -4,6 +4,9 @@
 // the pixels before it can make way. It only needs an entry where it comes too soon after other
 // lettering, or after the black that the row starts from. The frames share their palettes, so a row
 // needs all that it needs in any frame.
+//
+// Lettering that's one free pixel after other lettering can make do with an entry that's a channel
+// off. The one-pixel gap rule, in NOTES.md, says which entries are tried for it.
 must not panic
 
 part proofs/lettering, proofs/refusals
@@ -19,7 +22,7 @@ pub type Refusal =
   | between_levels(x: Int, y: Int, frame: Int?, rgb: Rgb)  // no frame is named if there's only one
   | too_many_colors(y: Int, count: Int)
   | too_few_changes(y: Int)
-  | not_found(y: Int)  // the case in NOTES.md, which some other palettes might show
+  | not_found(y: Int)  // under the one-pixel gap rule, so other palettes might show it
 
 pub Refusal is Shown {
   fn text(self) -> Text {
@@ -95,7 +98,7 @@ fn channels_apart(a: Color, b: Color) -> Int {
 }
 
 // The colors that a row's palette has to hold, and those that it has to come within a channel of.
-// The second kind is for lettering that's one free pixel after other lettering.
+// The second kind is for the one-pixel gap rule.
 data Needs { exactly: List<Color>, nearly: List<Color> }
 
 // Returns what row y needs in all the frames together.
@@ -158,9 +161,9 @@ fn needs_of(row: [Pixel], y: Int, frame: Int?) -> Needs fails Refusal {
     if not pixel.is_lettering { continue }
     exact = nearest(pixel.rgb)
     if to_rgb(exact) != pixel.rgb { fail :between_levels(x, y, frame, pixel.rgb) }
-    codes = x - previous_x
-    if channels_apart(previous, exact) > codes {
-      if codes == 1 { needed.add(exact) } else { needed_nearly.add(exact) }
+    distance = x - previous_x  // Each pixel of the way can change one channel.
+    if channels_apart(previous, exact) > distance {
+      if distance == 1 { needed.add(exact) } else { needed_nearly.add(exact) }
     }
 
     (previous, previous_x) = (exact, x)
@@ -189,6 +192,9 @@ data Hold { color: Color, last_needed: Int }
 // than changes, the rest have to be held in the row above. It's best to load those that were needed
 // longest ago, as the others would soon have to be held anyway. This finds a schedule whenever
 // there is one.
+//
+// The program's `capacity` is always the palette's size. Tests pass a smaller one, so that they can
+// compare the result with a search of every possible palette.
 fn schedule(needs: [List<Color>], capacity: Int, change_limit: ChangeLimit) -> List<List<Color>>
     fails Refusal {
   claim if succeeds {
@@ -326,8 +332,8 @@ pub spec fn keeps_limits(reserved: [List<Color>], capacity: Int, change_limit: I
     and every y in 1..reserved.size { count_lacking(reserved[y - 1], reserved[y]) <= change_limit }
 }
 
-// Whether pixel x is the case in NOTES.md: one free pixel after other lettering or the row's start,
-// and different from that in all three channels.
+// Whether the one-pixel gap rule covers pixel x. It's one free pixel after other lettering or the
+// row's start, and differs from that in all three channels.
 spec fn needs_near_entry(row: [Pixel], x: Int) -> Bool {
   is_marked(row, x)
     and not is_marked(row, x - 1)

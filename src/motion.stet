@@ -81,7 +81,8 @@ pub fn pinned(row: [Pixel], still: [Bool], shown: [Color]) -> List<Pixel> {
   })
 }
 
-// The rest of this file restates the rules in NOTES.md, for the claims.
+// The rest of this file says which pixels are still, as NOTES.md defines that, and what the best
+// later frame is, for the claims.
 
 // How many rows of a frame differ from frame 0's.
 pub spec fn changed_count(art: Artwork, frame: Int) -> Int {

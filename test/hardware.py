@@ -91,7 +91,7 @@ def check_frames(name, frames, stored):
 
 
 def check_dimmed_report(name, brightness, report):
-    """Checks the report's figures against the artwork, dimmed as the ticket says."""
+    """Checks the report's figures against the artwork, dimmed as the README says."""
     art, mask, preview = samples(f"{name}.ppm"), samples(f"{name}.pgm"), samples("preview.ppm")
     dimmed = [math.floor(Fraction(s * brightness, 100) + Fraction(1, 2)) for s in range(256)]
     errors = [abs(preview[i] - (s if mask[i // 3] else dimmed[s])) for i, s in enumerate(art)]

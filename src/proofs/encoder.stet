@@ -129,7 +129,7 @@ proof fn every_row_is_best(screen: Animation, art: Artwork, target: Artwork) {
     are_best_patches(patches, screen.first, art, target, n + 1)
   }
 
-  claim has_least_error(screen, art, target) and stores_changed_rows(screen, art)
+  claim has_best_frames(screen, art, target) and stores_changed_rows(screen, art)
 
   prove every y in 0..art.height() {
     every frame in 0..art.frame_count {
@@ -189,7 +189,7 @@ proof fn preview_has_the_lettering(
   target: Artwork,
 ) {
   require picture.is_preview_of(preview, screen), can_stand_for(target, art)
-  require has_least_error(screen, art, target)
+  require has_best_frames(screen, art, target)
 
   claim has_exact_lettering(preview, art)
 
@@ -214,7 +214,7 @@ proof fn preview_has_no_flicker(
   require picture.is_preview_of(preview, screen),
     has_shape_of(screen, art),
     are_coded_alike(screen, art)
-  require has_least_error(screen, art, target)
+  require has_best_frames(screen, art, target)
 
   claim has_no_flicker(preview, art)
 
@@ -238,11 +238,11 @@ proof fn preview_has_no_flicker(
   }
 }
 
-spec fn palettes_of(frame: Frame) -> List<Palette> {
-  claim result.size == frame.rows.size
-  claim every y, palette in result { palette == palette_after(frame, y + 1) }
+spec fn palettes_of(first: Frame) -> List<Palette> {
+  claim result.size == first.rows.size
+  claim every y, palette in result { palette == palette_after(first, y + 1) }
 
-  range_list(0, frame.rows.size).map(y => palette_after(frame, y + 1))
+  range_list(0, first.rows.size).map(y => palette_after(first, y + 1))
 }
 
 proof fn its_palettes_would_do(screen: Animation, art: Artwork) {
@@ -250,7 +250,7 @@ proof fn its_palettes_would_do(screen: Animation, art: Artwork) {
 
   palettes = palettes_of(screen.first)
   claim lettering.would_do(palettes, art, screen.first.change_limit)
-  claim if has_own_entries(screen, art) { lettering.all_have_own_entries(palettes, art) }
+  claim if suits_gap_rule(screen, art) { lettering.all_have_own_entries(palettes, art) }
 
   prove every y, palette in palettes { serves_frames(palette, art, y) } by {
     prove every frame in 0..art.frame_count { serves(palette, art.row(frame, y)) } by {
