@@ -255,18 +255,23 @@ fn writes_between(above: Palette, palette: Palette, count: ChangeLimit) -> List<
   writes
 }
 
+// The rest of this file defines the program's main promises, for the claims.
+
+// Whether no row changes more palette entries than the limit. Every frame makes frame 0's writes.
 spec fn keeps_change_limit(first: Frame, change_limit: Int) -> Bool {
   every y in 0..first.rows.size {
     changed_entries(palette_after(first, y), palette_after(first, y + 1)) <= change_limit
   }
 }
 
+// Whether the screen has the artwork's width, height and number of frames.
 spec fn has_shape_of(screen: Animation, art: Artwork) -> Bool {
   screen.first.width == art.width
     and screen.first.rows.size == art.height()
     and screen.frame_count() == art.frame_count
 }
 
+// Whether the display shows all the lettering exactly, in every frame of the screen.
 spec fn shows_lettering(screen: Animation, art: Artwork) -> Bool {
   has_shape_of(screen, art) and every frame in 0..art.frame_count {
     every y in 0..art.height() {
@@ -275,6 +280,8 @@ spec fn shows_lettering(screen: Animation, art: Artwork) -> Bool {
   }
 }
 
+// Whether no other codes bring a row closer to `target`, with its palette and exact lettering. A
+// later frame also has to keep the pixels that are still in `art`.
 spec fn has_best_frames(screen: Animation, art: Artwork, target: Artwork) -> Bool {
   has_shape_of(screen, target) and every y in 0..target.height() {
     (first_codes, palette) = (screen.codes(0, y), screen.palette(y))
@@ -291,10 +298,12 @@ spec fn has_best_frames(screen: Animation, art: Artwork, target: Artwork) -> Boo
   }
 }
 
+// Whether each pixel that the one-pixel gap rule covers has an entry of its own color.
 spec fn suits_gap_rule(screen: Animation, art: Artwork) -> Bool {
   every y in 0..art.height() { lettering.has_own_entries(screen.palette(y), art, y) }
 }
 
+// Whether each later frame stores exactly the rows that were supplied differently from frame 0's.
 spec fn stores_changed_rows(screen: Animation, art: Artwork) -> Bool {
   has_shape_of(screen, art)
     and every n, patches in screen.later { has_changed_rows(patches, art, n + 1) }
@@ -306,6 +315,7 @@ spec fn has_changed_rows(patches: [Patch], art: Artwork, frame: Int) -> Bool {
   }
 }
 
+// How many display bytes the format in README.md takes for the artwork.
 spec fn rom_size(art: Artwork, change_limit: Int) -> Int {
   first_size(art, change_limit)
     + range_list(1, art.frame_count).sum(frame => later_size(art, frame))
@@ -322,6 +332,7 @@ spec fn later_size(art: Artwork, frame: Int) -> Int {
 
 spec fn codes_size(art: Artwork) -> Int { 3 * ((art.width + 3) / 4) }
 
+// Whether any two frames show each still pixel alike, and each row that they were supplied alike.
 spec fn has_no_flicker(preview: Picture, art: Artwork) -> Bool {
   height = art.height()
   preview.width == art.width and preview.rows.size == art.rows.size and every y in 0..height {
@@ -336,6 +347,7 @@ spec fn has_no_flicker(preview: Picture, art: Artwork) -> Bool {
   }
 }
 
+// Whether every pixel of lettering has the color that was supplied.
 spec fn has_exact_lettering(preview: Picture, art: Artwork) -> Bool {
   preview.width == art.width and preview.rows.size == art.rows.size and every y, row in art.rows {
     every x, pixel in row {
