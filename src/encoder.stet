@@ -102,7 +102,7 @@ pub fn encode(
   palettes = planner.plan(target, reserved, change_limit)
   proof planned_palettes_would_do(reserved, palettes, target, art, change_limit)
   first = fit_first(target, palettes, change_limit)
-  screen = Animation { first, later: fit_later(art, target, first, palettes) }
+  screen = Animation { first, later: Patcher { art, target, first, palettes }.fit_later() }
   encoding = Encoding.of(screen)
   proof {
     every_row_is_best(screen, art, target)
@@ -134,40 +134,28 @@ fn fit_first(target: Artwork, palettes: [Palette], change_limit: ChangeLimit) ->
   first
 }
 
-// What moves is judged by `art`, since dimming or dither can make two colors the same in `target`.
-fn fit_later(
-  art: Artwork,
-  target: Artwork,
-  first: Frame,
-  palettes: [Palette],
-) -> List<List<Patch>> {
-  proved require can_patch(first, art, target, palettes)
-  claim result.size == art.frame_count - 1
-  claim every n, patches in result { are_best_patches(patches, first, art, target, n + 1) }
-  claim are_patched_alike(result, art)
-
-  if art.frame_count == 1 { return [] }
-
-  still = parallel.filled_by(art.height(), y => motion.still_pixels(art, y))
-  later = parallel.filled_by(
-    art.frame_count - 1,
-    n => patches_for(art, target, n + 1, first, palettes, still),
-  )
-  prove every n, patches in later {
-    every patch in patches {
-      patch.codes == later_codes(
-        target.row(n + 1, patch.y),
-        still[patch.y],
-        first.rows[patch.y].codes,
-        palettes[patch.y],
-      )
-    }
+// Fits the later frames to `target`, as patches to `first`. What moves is judged by `art`, since
+// dimming or dither can make two colors the same in `target`.
+type Patcher { art: read Artwork, target: read Artwork, first: read Frame, palettes: [Palette] }
+  claim can_stand_for(@target, @art) and is_best_first(@first, @target)
+  claim @palettes.size == @art.height() and every y, palette in @palettes {
+    palette_after(@first, y + 1) == palette and serves_frames(palette, @target, y)
   }
 
-  prove every y in 0..art.height() {
-    every a in 0..art.frame_count {
-      every b in 0..art.frame_count {
-        if art.row(a, y) == art.row(b, y) { target.row(a, y) == target.row(b, y) }
+// Returns the patches of each later frame.
+fn Patcher.fit_later(self) -> List<List<Patch>> {
+  claim result.size == @art.frame_count - 1
+  claim every n, patches in result { are_best_patches(patches, @first, @art, @target, n + 1) }
+  claim are_patched_alike(result, @art)
+
+  if @art.frame_count == 1 { return [] }
+
+  still = parallel.filled_by(@art.height(), y => motion.still_pixels(@art, y))
+  later = parallel.filled_by(@art.frame_count - 1, n => @patches_for(n + 1, still))
+  prove every y in 0..@art.height() {
+    every a in 0..@art.frame_count {
+      every b in 0..@art.frame_count {
+        if @art.row(a, y) == @art.row(b, y) { @target.row(a, y) == @target.row(b, y) }
       }
     }
   }
@@ -175,46 +163,35 @@ fn fit_later(
   later
 }
 
-fn patches_for(
-  art: Artwork,
-  target: Artwork,
-  frame: Int,
-  first: Frame,
-  palettes: [Palette],
-  still: [List<Bool>],
-) -> List<Patch> {
-  proved require 0 <= frame < art.frame_count, can_patch(first, art, target, palettes)
-  proved require still.size == art.height(), every y, row in still { row == stillness(art, y) }
-  claim are_best_patches(result, first, art, target, frame)
-  claim every patch in result {
-    patch.codes == later_codes(
-      target.row(frame, patch.y),
-      still[patch.y],
-      first.rows[patch.y].codes,
-      palettes[patch.y],
-    )
-  }
+fn Patcher.patches_for(self, frame: Int, still: [List<Bool>]) -> List<Patch> {
+  proved require 0 <= frame < @art.frame_count
+  proved require still.size == @art.height(), every y, row in still { row == stillness(@art, y) }
+  claim are_best_patches(result, @first, @art, @target, frame)
+  claim every patch in result { patch.codes == @codes_for(frame, patch.y, still[patch.y]) }
 
-  prove every y in 0..art.height() {
-    can_be_pinned(target.row(frame, y), still[y], first.rows[y].codes, palettes[y])
+  prove every y in 0..@art.height() {
+    can_be_pinned(@target.row(frame, y), still[y], @first.rows[y].codes, @palettes[y])
   } by {
-    row_can_be_pinned(art, target, frame, y, first.rows[y].codes, palettes[y])
+    row_can_be_pinned(@art, @target, frame, y, @first.rows[y].codes, @palettes[y])
   }
 
-  changed = motion.changed_rows(art, frame)
-  prove every y in changed { y < art.height() }
-  patches = parallel.map(changed, y => Patch {
-    y,
-    codes: later_codes(target.row(frame, y), still[y], first.rows[y].codes, palettes[y]),
-  })
-
-  prove every y in 0..art.height() {
+  changed = motion.changed_rows(@art, frame)
+  prove every y in changed { y < @art.height() }
+  patches = parallel.map(changed, y => Patch { y, codes: @codes_for(frame, y, still[y]) })
+  prove every y in 0..@art.height() {
     (any patch in patches { patch.y == y }) == changed.has(u16(y))
   }
 
   patches
 }
 
+fn Patcher.codes_for(self, frame: Int, y: Int, still: [Bool]) -> List<Code> {
+  proved require 0 <= frame < @art.frame_count, 0 <= y < @art.height(), still.size == @art.width
+
+  later_codes(@target.row(frame, y), still, @first.rows[y].codes, @palettes[y])
+}
+
+// Returns the best codes for a row that show its still pixels as `first_codes` do.
 fn later_codes(row: [Pixel], still: [Bool], first_codes: [Code], palette: Palette) -> List<Code> {
   require still.size == row.size, first_codes.size == row.size
   claim result.size == row.size

@@ -11,15 +11,6 @@ spec fn is_best_first(first: Frame, target: Artwork) -> Bool {
     }
 }
 
-spec fn can_patch(first: Frame, art: Artwork, target: Artwork, palettes: [Palette]) -> Bool {
-  can_stand_for(target, art)
-    and is_best_first(first, target)
-    and palettes.size == art.height()
-    and every y, palette in palettes {
-      palette_after(first, y + 1) == palette and serves_frames(palette, target, y)
-    }
-}
-
 spec fn are_best_patches(
   patches: [Patch],
   first: Frame,
