@@ -24,7 +24,6 @@ pub fn apply(take art: Artwork, brightness: Brightness) -> Artwork {
 
   claim if brightness == 100 { result == old art }
 
-  if brightness == full { return art }
   for edit row in art.rows { dim_row(edit row, brightness) }
   art
 }

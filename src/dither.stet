@@ -10,16 +10,15 @@ const offsets: [[Offset; 4]; 4] = [[-8, 0, -6, 2], [4, -4, 6, -2], [-5, 3, -7, 1
 
 // Returns the artwork for the search to aim at. The lettering is left alone, and the pattern starts
 // again at the top of each frame.
-pub fn apply(art: Artwork) -> Artwork {
-  claim can_stand_for(result, art)
+pub fn apply(take art: Artwork) -> Artwork {
+  claim can_stand_for(result, old art)
 
   height = art.height()
-  var dithered = art
-  for y, edit row in dithered.rows { shift_row(edit row, offsets[y % height % 4]) }
+  for y, edit row in art.rows { shift_row(edit row, offsets[y % height % 4]) }
 
-  prove every y, row in art.rows {
+  prove every y, row in (old art).rows {
     every x, pixel in row {
-      dithered.rows[y][x] == shifted(pixel, offsets[y % height % 4][x % 4])
+      art.rows[y][x] == shifted(pixel, offsets[y % height % 4][x % 4])
     }
   }
 
@@ -27,7 +26,7 @@ pub fn apply(art: Artwork) -> Artwork {
     every y in 0..height { (frame * height + y) % height == y }
   }
 
-  dithered
+  art
 }
 
 fn shift_row(edit row: [Pixel], pattern: [Offset; 4]) {

@@ -14,30 +14,39 @@ import ./display {
 }
 import ./dither
 import ./frame_file
-import ./lettering { is_exact, serves, serves_frames }
+import ./lettering { is_exact, keeps_limits, serves, serves_frames }
 import ./motion { are_best_later, can_be_pinned, changed_count, is_still, stillness }
 import ./picture { Picture }
 import ./planner
 import ./search
 
 // The frames and the preview come from the bytes alone, and not from what the search meant them to
-// be.
-pub type Encoding { pub readonly bytes: List<u8>, screen: Animation, pub readonly preview: Picture }
+// be. `dimmed` is the artwork that was aimed at, before any dither, for the report to measure
+// against.
+pub type Encoding {
+  pub readonly bytes: List<u8>,
+  screen: Animation,
+  pub readonly preview: Picture,
+  pub readonly dimmed: Artwork,
+}
   claim frame_file.is_well_formed(@bytes) and frame_file.holds_animation(@bytes, @screen)
   claim picture.is_preview_of(@preview, @screen)
+  claim @preview.width == @dimmed.width and @preview.rows.size == @dimmed.rows.size
 
-fn Encoding.of(fitted: Animation) -> Encoding {
+fn Encoding.of(fitted: Animation, take dimmed: Artwork) -> Encoding {
+  proved require has_shape_of(fitted, dimmed)
   claim result.screen == fitted and result.bytes.size == frame_file.size_of(fitted)
+  claim result.dimmed == dimmed
 
   bytes = frame_file.pack(fitted)
   screen = frame_file.unpack(bytes) catch _ { never }
   proof frame_file.holds_one_animation(bytes, screen, fitted)
   preview = picture.of_animation(screen)
-  Encoding { bytes, screen, preview }
+  Encoding { bytes, screen, preview, dimmed }
 }
 
 pub fn encode(
-  art: Artwork,
+  take art: Artwork,
   change_limit: ChangeLimit,
   dithers: Bool = false,
   brightness: Brightness = dimming.full,
@@ -59,6 +68,9 @@ pub fn encode(
 
   // The size of the bytes doesn't depend on the brightness, so one ROM layout does for all.
   claim if succeeds { result.bytes.size == rom_size(art, change_limit) }
+
+  // The report is given the same dimmed artwork that the next claim is about.
+  claim if succeeds { result.dimmed == dimming.apply(art, brightness) }
 
   // Given a row's palette, no codes with exact lettering have less error from the dimmed artwork.
   // In a later frame, that's among the codes that also keep the still pixels.
@@ -95,26 +107,58 @@ pub fn encode(
   }
 
   reserved = lettering.reserve(art, change_limit)
+  spec supplied = art
 
-  // At full brightness, this saves a copy of the artwork.
-  dimmed = if brightness == dimming.full { art } else { dimming.apply(art, brightness) }
-  target = if dithers { dither.apply(dimmed) } else { dimmed }
+  // The artwork is dimmed in place, and a copy is kept to judge what moves. Dimming the copy would
+  // need more memory, as it would outlive the original. At full brightness, one does for both.
+  (undimmed, dimmed): (Artwork?, Artwork) = if brightness == dimming.full {
+    (none, art)
+  } else {
+    (copy art, dimming.apply(art, brightness))
+  }
+
+  // The dither gets a copy, since the report needs `dimmed` as it is.
+  dithered: Artwork? = if dithers { dither.apply(dimmed) } else { none }
+  spec target = dithered else dimmed
+  screen = fit_screen(undimmed else dimmed, dithered else dimmed, reserved, change_limit)
+  encoding = Encoding.of(screen, dimmed)
+  proof {
+    preview_has_the_lettering(screen, encoding.preview, supplied, target)
+    preview_has_no_flicker(screen, encoding.preview, supplied, target)
+  }
+
+  encoding
+}
+
+// Plans the palettes for `target`, and finds the codes of every frame. `art` is the artwork as it
+// was supplied, and `reserved` has the colors that its lettering needs.
+fn fit_screen(
+  art: Artwork,
+  target: Artwork,
+  reserved: [List<Color>],
+  change_limit: ChangeLimit,
+) -> Animation {
+  proved require can_stand_for(target, art)
+  proved require reserved.size == art.height(), keeps_limits(reserved, palette_size, change_limit)
+  proved require every y, colors in reserved { serves_frames(colors, art, y) }
+  claim result.first.change_limit == change_limit
+  claim has_best_frames(result, art, target) and stores_changed_rows(result, art)
+  claim frame_file.size_of(result) == rom_size(art, change_limit)
+
+  // Rows that were supplied alike have the same codes, and so are shown alike.
+  claim are_coded_alike(result, art)
+
   palettes = planner.plan(target, reserved, change_limit)
   proof planned_palettes_would_do(reserved, palettes, target, art, change_limit)
   first = fit_first(target, palettes, change_limit)
   screen = Animation { first, later: Patcher { art, target, first, palettes }.fit_later() }
-  encoding = Encoding.of(screen)
   proof {
     every_row_is_best(screen, art, target)
     size_is_set_by_the_artwork(screen, art)
-    preview_has_the_lettering(screen, encoding.preview, art, target)
-
-    // Rows that were supplied alike are shown alike, because they have the same codes.
     same_rows_have_same_codes(screen, art)
-    preview_has_no_flicker(screen, encoding.preview, art, target)
   }
 
-  encoding
+  screen
 }
 
 fn fit_first(target: Artwork, palettes: [Palette], change_limit: ChangeLimit) -> Frame {

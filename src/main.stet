@@ -154,7 +154,7 @@ fn read_artwork(paths: Paths, frame_count: FrameCount) -> Artwork {
   )
 }
 
-fn encode_or_refuse(art: Artwork, path: Path, options: Encode) -> Encoding {
+fn encode_or_refuse(take art: Artwork, path: Path, options: Encode) -> Encoding {
   encoder.encode(
     art, options.changes, options.dither, options.brightness,
   ) catch lettering.Refusal(refusal) {
@@ -202,12 +202,10 @@ fn may_be_standard_output(output: Path) -> Bool {
   io.is_same_file(output, standard_output) catch _ { true }
 }
 
-fn print_report(encoding: Encoding, take art: Artwork, brightness: Brightness, paths: Paths) {
-  require encoding.preview.width == art.width, encoding.preview.rows.size == art.rows.size
-
+fn print_report(encoding: Encoding, paths: Paths) {
   if may_be_standard_output(paths.out) or may_be_standard_output(paths.preview) { return }
-  dimmed = dimming.apply(art, brightness)
-  Console.print("{encoding.bytes.size} bytes, {quality.measure(dimmed, encoding.preview)}")
+  measured = quality.measure(encoding.dimmed, encoding.preview)
+  Console.print("{encoding.bytes.size} bytes, {measured}")
 }
 
 fn encode(paths: Paths, options: Encode) {
@@ -267,7 +265,7 @@ fn encode(paths: Paths, options: Encode) {
   encoding = encode_or_refuse(art, paths.art, options)
   check_out(paths)
   save_encoding(encoding, paths)
-  print_report(encoding, art, options.brightness, paths)
+  print_report(encoding, paths)
 }
 
 fn decode(path: Path, preview: Path) {
