@@ -144,8 +144,6 @@ fn fit_screen(
   claim result.first.change_limit == change_limit
   claim has_best_frames(result, art, target) and stores_changed_rows(result, art)
   claim frame_file.size_of(result) == rom_size(art, change_limit)
-
-  // Rows that were supplied alike have the same codes, and so are shown alike.
   claim are_coded_alike(result, art)
 
   palettes = planner.plan(target, reserved, change_limit)
@@ -155,6 +153,8 @@ fn fit_screen(
   proof {
     every_row_is_best(screen, art, target)
     size_is_set_by_the_artwork(screen, art)
+
+    // Rows that were supplied alike are shown alike, because they have the same codes.
     same_rows_have_same_codes(screen, art)
   }
 
