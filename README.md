@@ -88,8 +88,12 @@ The palettes are planned from estimates, so they may not be the best. Artwork th
 show exactly can still get a few fringes, unless you mark it all as lettering. More changes can even be
 worse than none, as they were for diagonal stripes in 24 colors.
 
-On four cores, the demo at 1600 x 1200 takes 0.12 s, and 1920 x 1080 of pure noise takes 0.8 s. Both
-commands hold the whole picture in memory, and `decode` has no limit of its own on a stack's size.
+On four cores, the demo at 1600 x 1200 takes 0.12 s, and 1920 x 1080 of pure noise takes 0.8 s. 255
+frames of noise at 320 x 240 take about 10 s, or 20 s with `--changes 0`.
+
+Both commands hold the whole picture in memory, and `decode` has no limit of its own on a stack's size.
+Encoding the demo, tiled to 16000 x 12000, needs about 2.5 GB. At that rate, the largest picture that the
+format allows would need about 55 GB, and it has never been tried.
 
 ## What's proved
 Stet's prover has checked these rules for every input and every brightness. None of them relies on a
